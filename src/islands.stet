@@ -1,13 +1,23 @@
-// The office registers the islands that take part.
+// The office registers the islands that take part, and hands each unit its token.
 import error
 import json { Json }
-import server/db { Tx }
-import server/http { Created, Staff }
+import server/auth
+import server/db { Page, Tx }
+import server/http { Created, SignedIn, Staff }
+import server/owned
 import server/verbs { Verbs }
 import ./access { Island }
 import ./places { Place }
 
-pub fn add_routes(edit router: http.Router<Text>) { router.change("POST /islands", add_island) }
+pub fn add_routes(edit router: http.Router<Text>) {
+  router.read("GET /islands", list_islands)
+  router.change("POST /islands", add_island)
+  router.change("POST /islands/:code/token", replace_token)
+}
+
+fn list_islands(_: SignedIn<Text>, paging: owned.Wanted<100>) -> Page<Island> {
+  db.page<Island>(access.islands(), "code", paging.page())
+}
 
 type Name = Text where 1 <= it.char_count() <= 100
 data NewIsland is Json { code: Place, name: Name }
@@ -20,4 +30,13 @@ fn add_island(office: Staff<Text>, edit tx: Tx, new: NewIsland) -> Created<Islan
       """)
       else fail error.conflict(code: "code_taken")
   )
+}
+
+// The unit's last token stops working.
+fn replace_token(office: Staff<Text>, edit tx: Tx, code: Place) -> http.Response {
+  token = auth.new_token()
+  tx.must_change(
+    "update {access.islands_for_office(office)} set token_hash = {token.hash} where code = {code}"
+  )
+  http.json_with_token(201, "token", token)
 }

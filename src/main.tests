@@ -33,3 +33,22 @@ test "the office registers each island once, under a well-formed code" {
     expect add_island(office(), "BGI").status() == 400
   })
 }
+
+// Registers an island, and returns its statistics unit.
+fn add_unit(code: Str) -> TestClient {
+  expect add_island(office(), code).status() == 201
+  with_token(code, office().post("/islands/{code}/token", "").text_at("token"))
+}
+
+test "only the office hands out tokens, and a new token ends the last one" {
+  with_server(() => {
+    barbados = add_unit("BB")
+    expect barbados.get("/islands").text_at("items.0.code") == "BB"
+    expect anonymous().get("/islands").status() == 401
+    expect add_island(barbados, "LC").status() == 403
+    expect barbados.post("/islands/BB/token", "").status() == 403
+    expect office().post("/islands/LC/token", "").status() == 404
+    expect office().post("/islands/BB/token", "").status() == 201
+    expect barbados.get("/islands").status() == 401
+  })
+}
