@@ -13,6 +13,8 @@ fn is_place(code: Str) -> Bool {
     and part.bytes.all(byte => byte is 'A'..='Z' | '0'..='9')
 }
 
+pub type Country = Text where is_country(it), "must be a code such as US"
+
 // A country, or a part of one that keeps its own figures, in the form of ISO 3166. An airport's
 // code is refused, since it would pass for somewhere outside the region and cut a trip in two.
 pub type Place = Text where is_place(it), "must be a code such as BB or BQ-SA"

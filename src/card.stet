@@ -1,0 +1,37 @@
+// A survey card, which records one party's stay on one island.
+import json { Json }
+import sql { Row }
+import time { Date }
+import ./places { Country, Place }
+
+// Someone who stays for over a year is a resident, and not a visitor.
+pub const max_nights = 366
+
+pub type Serial = Text
+  where is_serial(it), "must be 1 to 64 letters, digits, hyphens or underscores"
+
+pub type PartySize = Int where 1 <= it <= 10_000
+
+// The bound catches a year that was written with two digits.
+pub type Day = Date where it.year >= 1900, "must be in 1900 or later"
+
+fn is_serial(text: Str) -> Bool {
+  1 <= text.size <= 64
+    and text.bytes.all(byte => byte.is_letter() or byte.is_digit() or byte is '-' | '_')
+}
+
+pub data Card {
+  island: Place,
+  serial: Serial,  // The island's own number for the card.
+  arrived: Day,
+  departed: Day,
+  party_size: PartySize,
+  home_country: Country,
+  previous_port: Place,
+  next_port: Place,
+}
+
+pub Card is Json
+pub Card is Row
+
+pub fn Card.nights(self) -> Int { @departed.day_number() - @arrived.day_number() }

@@ -1,0 +1,158 @@
+// Which cards fit together, and which of those fits are certain enough to link.
+import ./card { Card }
+
+// The rule, as a unit would check it by hand. The party may have spent one night at sea.
+pub spec fn fits(earlier: Card, later: Card) -> Bool {
+  earlier.next_port == later.island
+    and later.previous_port == earlier.island
+    and earlier.party_size == later.party_size
+    and earlier.home_country == later.home_country
+    and 0 <= later.arrived.day_number() - earlier.departed.day_number() <= 1
+}
+
+pub spec fn are_sole_fits(cards: [Card], earlier: Int, later: Int) -> Bool {
+  0 <= earlier < cards.size
+    and 0 <= later < cards.size
+    and fits(cards[earlier], cards[later])
+    and every other in 0..cards.size {
+      (other == later or not fits(cards[earlier], cards[other]))
+        and (other == earlier or not fits(cards[other], cards[later]))
+    }
+}
+
+// All that the cards on both sides of a journey have to agree on, apart from the day.
+pub data Leg { from: Text, to: Text, party_size: Int, home_country: Text }
+
+// One side of a journey between two ports.
+pub data Crossing { leg: Leg, day: Int }
+
+pub fn departure(card: Card) -> Crossing {
+  Crossing {
+    leg: Leg {
+      from: card.island,
+      to: card.next_port,
+      party_size: card.party_size,
+      home_country: card.home_country,
+    },
+    day: card.departed.day_number(),
+  }
+}
+
+pub fn arrival(card: Card) -> Crossing {
+  Crossing {
+    leg: Leg {
+      from: card.previous_port,
+      to: card.island,
+      party_size: card.party_size,
+      home_country: card.home_country,
+    },
+    day: card.arrived.day_number(),
+  }
+}
+
+// The cards that fit one end of a card. A card is named by its position in the list.
+pub type Fits = nobody | only(Size) | several
+
+table either(first: Fits, second: Fits) -> Fits {
+  :nobody | _       => second
+  _       | :nobody => first
+  _       | _       => :several
+}
+
+spec fn describes(found: Fits, count: Int, is_fit: fn(Int) -> Bool) -> Bool {
+  match found {
+    :nobody => every at in 0..count { not is_fit(at) }
+    :only(one) => one < count
+      and is_fit(one)
+      and every at in 0..count { at == one or not is_fit(at) }
+    :several => any a in 0..count {
+      any b in 0..count { a != b and is_fit(a) and is_fit(b) }
+    }
+  }
+}
+
+fn index(crossings: [Crossing]) -> Map<Crossing, Fits> {
+  claim every wanted: Crossing {
+    describes(result.get(wanted) else :nobody, crossings.size, at => crossings[at] == wanted)
+  }
+
+  var found = Map<Crossing, Fits>()
+  for done, crossing in crossings {
+    invariant every wanted: Crossing {
+      describes(found.get(wanted) else :nobody, done, at => crossings[at] == wanted)
+    }
+
+    found[crossing] = either(found.get(crossing) else :nobody, :only(done))
+  }
+
+  found
+}
+
+// For each of `sides`, finds the `others` that are on its day, or `shift` days from it.
+fn find_fits(sides: [Crossing], others: [Crossing], shift: Int) -> List<Fits> {
+  require shift != 0
+
+  claim result.size == sides.size
+  claim every side in 0..sides.size {
+    describes(
+      result[side],
+      others.size,
+      at => others[at].leg == sides[side].leg
+        and (others[at].day == sides[side].day or others[at].day == sides[side].day + shift),
+    )
+  }
+
+  found = index(others)
+  sides.map(side => {
+    shifted = Crossing { leg: side.leg, day: side.day + shift }
+    either(found.get(side) else :nobody, found.get(shifted) else :nobody)
+  })
+}
+
+// What lies at one end of a card.
+pub type Link =
+  | no_fit
+  | doubtful  // Some card fits, but one of the two has another fit.
+  | sole(Size)
+
+pub data Links { previous: List<Link>, next: List<Link> }
+
+fn settle(forward: [Fits], backward: [Fits]) -> List<Link> {
+  forward.map(found => match found {
+    :nobody => Link.no_fit
+    :only(other) => if backward[other] is :only(_) { :sole(other) } else { :doubtful }
+    :several => :doubtful
+  })
+}
+
+pub fn link(cards: [Card]) -> Links {
+  claim result.previous.size == cards.size and result.next.size == cards.size
+  claim every earlier in 0..cards.size {
+    every later: Size {
+      (result.next[earlier] == :sole(later)) == are_sole_fits(cards, earlier, later)
+    }
+  }
+
+  claim every later in 0..cards.size {
+    every earlier: Size {
+      (result.previous[later] == :sole(earlier)) == are_sole_fits(cards, earlier, later)
+    }
+  }
+
+  // No doubt is hidden.
+  claim every at in 0..cards.size {
+    (result.next[at] == :no_fit)
+      == every other in 0..cards.size { not fits(cards[at], cards[other]) }
+  }
+
+  claim every at in 0..cards.size {
+    (result.previous[at] == :no_fit)
+      == every other in 0..cards.size { not fits(cards[other], cards[at]) }
+  }
+
+  departures = cards.map(card => departure(card))
+  arrivals = cards.map(card => arrival(card))
+  after = find_fits(departures, arrivals, 1)
+  before = find_fits(arrivals, departures, -1)
+  Links { previous: settle(before, after), next: settle(after, before) }
+}
