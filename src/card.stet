@@ -34,4 +34,4 @@ pub data Card {
 pub Card is Json
 pub Card is Row
 
-pub fn Card.nights(self) -> Int { @departed.day_number() - @arrived.day_number() }
+pub fn Card.nights(self) -> Int { time.days_between(@arrived, @departed) }

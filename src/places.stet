@@ -30,3 +30,5 @@ test is_place {
   "BQ-SABA" => false
   "BQ-S-"   => false
 }
+
+pub fn country_of(place: Str) -> Str { place.cut('-').0 }

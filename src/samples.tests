@@ -1,4 +1,5 @@
 // Cards for tests.
+import random
 import time { Date }
 import ./card { Card, Day }
 
@@ -20,4 +21,26 @@ pub fn stay(route: Str, arrived: Int, departed: Int, serial: Str = "1") -> Card 
     previous_port: ports[0],
     next_port: ports[2],
   }
+}
+
+pub fn islands() -> Set<Text> { Set.of(["AG", "BB", "KN", "MS"]) }
+
+// Cards from a world so small that they often fit, compete or go in a circle.
+pub fn crowd(seed: u64, count: Int) -> List<Card> {
+  var rng = random.new(seed), cards = List<Card>()
+  ports = ["AG", "MS", "KN", "US"]
+  (island_count, day_count) = (2 + rng.below(2), 1 + rng.below(6))
+  for serial in 0..count {
+    island = ports[rng.below(island_count)]
+    others = ports[..island_count + rng.below(2)].filter(port => port != island)
+    route = "{others[rng.below(others.size)]}>{island}>{others[rng.below(others.size)]}"
+    arrived = 1 + rng.below(day_count)
+    cards.push(Card {
+      ..stay(route, arrived, arrived + rng.below(3), "{serial}"),
+      party_size: if rng.below(8) == 0 { 3 } else { 2 },
+      home_country: if rng.below(8) == 0 { "CA" } else { "US" },
+    })
+  }
+
+  cards
 }

@@ -1,0 +1,33 @@
+// A slow, plain version of the rules, which calls nothing of the program's.
+import time
+import ./card { Card }
+
+pub fn fits(earlier: Card, later: Card) -> Bool {
+  earlier.next_port == later.island
+    and later.previous_port == earlier.island
+    and earlier.party_size == later.party_size
+    and earlier.home_country == later.home_country
+    and time.days_between(earlier.departed, later.arrived) is 0 | 1
+}
+
+fn sole_next(cards: [Card], card: Card) -> Card? {
+  [later] = cards.filter(other => fits(card, other)) else return none
+  if cards.count(other => fits(other, later)) == 1 { later } else { none }
+}
+
+// The cards that sole fits lead through from `first`, or just `first` if they lead back to it.
+fn follow(cards: [Card], first: Card) -> List<Card> {
+  var trip: List<Card> = [first]
+  while sole_next(cards, trip[trip.size - 1]) is some(later) {
+    if later == first { return [first] }
+    trip.push(later)
+  }
+
+  trip
+}
+
+// Each trip's cards. No two of `cards` may be the same.
+pub fn trips(cards: [Card]) -> List<List<Card>> {
+  tails = cards.map(card => follow(cards, card))
+  tails.filter(tail => not tails.any(other => other[1..].has(tail[0])))
+}

@@ -1,0 +1,227 @@
+// Follows the links between cards into whole trips.
+import ./card { Card }
+import ./links { Link, Links, are_sole_fits, fits }
+import ./places
+
+// What's known of the time before a trip's first card, or after its last.
+pub type End =
+  | outside   // The port is at home, or isn't on an island that takes part.
+  | missing   // The port is on an island that takes part, but no card there fits.
+  | doubtful  // Some card fits, but the link was left open.
+
+pub data Trip { cards: List<Card>, start: End, end: End } where not cards.is_empty()
+
+pub fn Trip.first(self) -> read Card { @cards[0] }
+pub fn Trip.last(self) -> read Card { @cards[@cards.size - 1] }
+pub fn Trip.is_complete(self) -> Bool { @start == :outside and @end == :outside }
+
+spec fn nights_on(cards: [Card]) -> Int { cards.sum(card => card.nights()) }
+
+pub fn Trip.nights(self) -> Int {
+  claim result == nights_on(@cards)
+
+  @cards.sum(card => card.nights())
+}
+
+spec fn are_mutual(linked: Links) -> Bool {
+  linked.previous.size == linked.next.size and every at in 0..linked.next.size {
+    (if linked.next[at] is :sole(later) {
+      later < linked.next.size and linked.previous[later] == :sole(at)
+    })
+      and (if linked.previous[at] is :sole(earlier) {
+        earlier < linked.next.size and linked.next[earlier] == :sole(at)
+      })
+  }
+}
+
+spec fn is_path(linked: Links, path: [Size]) -> Bool {
+  path.size > 0
+    and (every at in path { at < linked.next.size })
+    and every step in 1..path.size { linked.next[path[step - 1]] == :sole(path[step]) }
+}
+
+// Returns each trip's cards, by their positions.
+fn paths(linked: Links) -> List<List<Size>> {
+  proved require are_mutual(linked)
+
+  claim every path in result { is_path(linked, path) }
+  claim every at: Size {
+    result.flat_map(path => path).count_of(at) == Int(at < linked.next.size)
+  }
+
+  count = linked.next.size
+  var found = List<List<Size>>(), is_placed = List.filled(count, false)
+  for start in 0..count {
+    invariant is_placed.size == count
+    invariant every path in found { is_path(linked, path) }
+    invariant every at: Size {
+      found.flat_map(path => path).count_of(at) == Int(at < count and is_placed[at])
+    }
+
+    invariant every at in 0..count {
+      if is_placed[at] {
+        if linked.previous[at] is :sole(earlier) { is_placed[earlier] } else { at < start }
+      }
+    }
+
+    if linked.previous[start] is :sole(_) { continue }
+    var path: List<Size> = [start], last: Size = start
+    is_placed[start] = true
+    while linked.next[last] is :sole(later) {
+      invariant is_placed.size == count
+        and is_path(linked, path)
+        and last == path[path.size - 1]
+        and is_placed[last]
+      invariant every at: Size {
+        found.flat_map(each => each).count_of(at) + path.count_of(at)
+          == Int(at < count and is_placed[at])
+      }
+
+      invariant every at in 0..count {
+        if is_placed[at] {
+          if linked.previous[at] is :sole(earlier) {
+            is_placed[earlier] and earlier != last
+          } else {
+            at <= start
+          }
+        }
+      }
+
+      path.push(later)
+      is_placed[later] = true
+      last = later
+    }
+
+    found.push(path)
+  }
+
+  // The rest are day visits on one date that fit in a circle. One of those links has to be false,
+  // and nothing says which, so all are left open.
+  for alone in 0..count {
+    invariant every path in found { is_path(linked, path) }
+    invariant every at: Size {
+      found.flat_map(path => path).count_of(at) == Int(at < count and (at < alone or is_placed[at]))
+    }
+
+    if not is_placed[alone] { found.push([alone]) }
+  }
+
+  found
+}
+
+// A resident fills in no card at home, so none is missing there.
+fn end_at(port: Str, home_country: Str, link: Link, islands: Set<Text>) -> End {
+  if link != :no_fit { return :doubtful }
+  if islands.has(port) and places.country_of(port) != home_country { :missing } else { :outside }
+}
+
+fn trip_along(path: [Size], cards: [Card], linked: Links, islands: Set<Text>) -> Trip {
+  (first, last) = (path[0], path[path.size - 1])
+  home = cards[first].home_country
+  Trip {
+    cards: path.map(at => cards[at]),
+    start: end_at(cards[first].previous_port, home, linked.previous[first], islands),
+    end: end_at(cards[last].next_port, home, linked.next[last], islands),
+  }
+}
+
+// True if both cards are among `cards`, and each is the other's sole fit there.
+spec fn may_link(cards: [Card], earlier: Card, later: Card) -> Bool {
+  any a in 0..cards.size {
+    any b in 0..cards.size {
+      cards[a] == earlier and cards[b] == later and are_sole_fits(cards, a, b)
+    }
+  }
+}
+
+// `islands` has the codes of the islands that take part.
+pub fn chain(cards: [Card], islands: Set<Text>) -> List<Trip> {
+  // Each card belongs to exactly one trip.
+  claim is_permutation(result.flat_map(trip => trip.cards), cards)
+
+  // Trip nights add up to the nights on the cards.
+  claim result.sum(trip => nights_on(trip.cards)) == nights_on(cards)
+
+  // Two cards are linked only when each is the other's sole fit.
+  claim every trip in result {
+    every step in 1..trip.cards.size { may_link(cards, trip.cards[step - 1], trip.cards[step]) }
+  }
+
+  // An end is marked as doubtful exactly when some card fits it.
+  claim every trip in result {
+    (trip.start == :doubtful) == any other in cards { fits(other, trip.first()) }
+  }
+
+  claim every trip in result {
+    (trip.end == :doubtful) == any other in cards { fits(trip.last(), other) }
+  }
+
+  // Nobody is in two places on one night.
+  claim every trip in result {
+    every step in 1..trip.cards.size { trip.cards[step - 1].departed <= trip.cards[step].arrived }
+  }
+
+  linked = links.link(cards)
+  found = paths(linked)
+  trips = found.map(path => trip_along(path, cards, linked, islands))
+
+  proof cards_follow_paths(trips, found, cards)
+  proof each_position_once(found.flat_map(path => path), cards)
+  proof nights_by_trip(trips)
+  proof permutation_sum(trips.flat_map(trip => trip.cards), cards, card => card.nights())
+  prove every at in 0..trips.size {
+    every step in 1..trips[at].cards.size {
+      are_sole_fits(cards, found[at][step - 1], found[at][step])
+        and trips[at].cards[step - 1] == cards[found[at][step - 1]]
+        and trips[at].cards[step] == cards[found[at][step]]
+    }
+  }
+
+  trips
+}
+
+// ## Lemmas
+
+proof fn cards_follow_paths(trips: [Trip], found: [List<Size>], cards: [Card]) {
+  require trips.size == found.size
+  require every path in found {
+    every at in path { at < cards.size }
+  }
+
+  require every at in 0..trips.size { trips[at].cards == found[at].map(each => cards[each]) }
+
+  claim every at in found.flat_map(path => path) { at < cards.size }
+  claim trips.flat_map(trip => trip.cards) == found.flat_map(path => path).map(at => cards[at])
+
+  if trips.size > 0 {
+    cards_follow_paths(trips[..trips.size - 1], found[..found.size - 1], cards)
+  }
+}
+
+proof fn each_position_once(order: [Int], cards: [Card]) {
+  require every at in order { 0 <= at < cards.size }
+  require every at in 0..cards.size { order.count_of(at) == 1 }
+
+  claim is_permutation(order.map(at => cards[at]), cards)
+
+  prove every at in 0..cards.size { range_list(0, cards.size).count_of(at) == 1 } by {
+    once_in_range(cards.size, at)
+  }
+
+  prove is_permutation(order, range_list(0, cards.size))
+
+  permutation_map(order, range_list(0, cards.size), at => cards[at])
+  prove range_list(0, cards.size).map(at => cards[at]) == cards
+}
+
+proof fn once_in_range(count: Int, at: Int) {
+  claim range_list(0, count).count_of(at) == Int(0 <= at < count)
+
+  if count > 0 { once_in_range(count - 1, at) }
+}
+
+proof fn nights_by_trip(trips: [Trip]) {
+  claim trips.sum(trip => nights_on(trip.cards)) == nights_on(trips.flat_map(trip => trip.cards))
+
+  if trips.size > 0 { nights_by_trip(trips[..trips.size - 1]) }
+}

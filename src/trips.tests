@@ -1,0 +1,43 @@
+import ./model
+import ./samples { crowd, islands, stay }
+
+test "cards in any order are followed into one complete trip" {
+  cards: List<Card> = [stay("US>AG>MS", 1, 1), stay("AG>MS>KN", 1, 5), stay("MS>KN>US", 6, 9)]
+  trips = chain([cards[2], cards[0], cards[1]], islands())
+  expect trips == [Trip { cards, start: :outside, end: :outside }]
+  expect trips[0].nights() == 7 and trips[0].is_complete()
+}
+
+test "a doubtful link leaves its cards in separate trips" {
+  trips = chain([stay("US>AG>MS", 1, 5), stay("AG>MS>US", 5, 9), stay("AG>MS>US", 5, 8)], islands())
+  expect trips.map(trip => (trip.start, trip.end))
+    == [(:outside, :doubtful), (:doubtful, :outside), (:doubtful, :outside)]
+}
+
+test "a card is missing only from an island that takes part and isn't home" {
+  expect chain([stay("BB>AG>LC", 1, 5)], islands()).map(trip => (trip.start, trip.end))
+    == [(:missing, :outside)]
+  expect chain([Card { ..stay("BB>AG>BB", 1, 5), home_country: "BB" }], islands())[0].is_complete()
+  expect chain([Card { ..stay("KN-N>AG>US", 1, 5), home_country: "KN" }], Set.of(["KN-N"]))[0]
+    .is_complete()
+}
+
+test "two day visits on one date are linked, unless they go in a circle" {
+  expect chain([stay("US>AG>MS", 1, 1), stay("AG>MS>US", 1, 1)], islands()).size == 1
+
+  circle = chain([stay("MS>AG>MS", 1, 1), stay("AG>MS>AG", 1, 1)], islands())
+  expect circle.map(trip => (trip.start, trip.end))
+    == [(:doubtful, :doubtful), (:doubtful, :doubtful)]
+}
+
+test "no cards make no trips" { expect chain([], islands()).is_empty() }
+
+test "the trips are the plain version's, whatever order the cards are in" (seed: u64) {
+  for count in 1..=12 {
+    cards = crowd(seed +% u64(count), count)
+    trips = chain(cards, islands())
+    expected = model.trips(cards)
+    expect trips.size == expected.size and trips.all(trip => expected.has(trip.cards))
+    expect chain(cards.reversed(), islands()).all(trip => trips.has(trip))
+  }
+}
