@@ -1,12 +1,14 @@
 // Who is calling, and which rows they may reach. A statement takes each table from one of these
 // functions, and the library adds the owner's condition, so a handler can't forget it.
 
+import error
 import json { Json }
 import keys
 import sql { Row }
 import server/auth
-import server/http { Staff }
+import server/http { SignedIn, Staff }
 import server/tables
+import server/verbs
 import ./places { Place }
 
 // ## Callers
@@ -36,6 +38,19 @@ pub fn sign_in(request: http.SignInRequest, admin_token: keys.Key) -> auth.SignI
   })
 }
 
+// An island's statistics unit. The office has no island, so it isn't one.
+pub check Unit { caller: SignedIn<Text> }
+
+pub Unit is verbs.Caller<Text> {
+  checks = ["unit"]
+  fn admit(take by: SignedIn<Text>, _given: (), edit _tx: verbs.NoDatabase) -> Unit {
+    if by.role != Int(Role.unit) { fail error.forbidden("only an island's unit has cards") }
+    Unit { caller: by }
+  }
+}
+
+pub fn Unit.island(self) -> Str { @caller.id }
+
 // ## Tables
 
 pub type Islands {}
@@ -51,3 +66,12 @@ pub fn islands() -> sql.Rows<Island> { Islands.readable() }
 pub fn islands_for_office(office: Staff<Text>) -> sql.Writable<Islands, sql.Everyone> {
   Islands.whole().for_staff(office)
 }
+
+pub type Cards {}
+
+Cards is tables.OfMember {
+  name = "card"
+  member_column = "island"
+}
+
+pub fn own_cards(unit: Unit) -> sql.Writable<Cards> { Cards.writable(unit.caller.owner()) }

@@ -14,5 +14,21 @@ pub Migrations is db.Schema {
       "create_island",
       "create table island (code text primary key, name text not null, token_hash bytea unique)",
     ),
+    db.step(
+      "create_card",
+      """
+        create table card (
+          island text not null references island,
+          serial text not null,
+          arrived date not null,
+          departed date not null,
+          party_size integer not null check (party_size between 1 and 10000),
+          home_country text not null,
+          previous_port text not null check (previous_port <> island),
+          next_port text not null check (next_port <> island),
+          primary key (island, serial),
+          constraint stay_length check (departed - arrived between 0 and 366))
+        """,
+    ),
   ]
 }

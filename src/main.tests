@@ -1,9 +1,12 @@
 // These tests run the real server beside an empty database, on a simulated network and clock.
 import json
 import keys { FakeKeys }
+import tasks
 import server/db { Schema }
 import server/scenarios { Reply, TestClient, anonymous, as_user }
 import server/test_db
+import ./card { Card }
+import ./samples { stay }
 
 with scenarios
 
@@ -50,5 +53,106 @@ test "only the office hands out tokens, and a new token ends the last one" {
     expect office().post("/islands/LC/token", "").status() == 404
     expect office().post("/islands/BB/token", "").status() == 201
     expect barbados.get("/islands").status() == 401
+  })
+}
+
+// ## Cards
+
+fn answers_on(card: Card) -> json.Writer {
+  json.object()
+    .text("arrived", "{card.arrived}")
+    .text("departed", "{card.departed}")
+    .int("party_size", card.party_size)
+    .text("home_country", card.home_country)
+    .text("previous_port", card.previous_port)
+    .text("next_port", card.next_port)
+}
+
+fn batch_of(cards: [Card]) -> Text {
+  items = cards.map(card => answers_on(card).text("serial", card.serial).finish())
+  `{"cards":[` + items.join(",") + "]}"
+}
+
+fn submit(unit: TestClient, cards: [Card]) -> Reply { unit.post("/cards", batch_of(cards)) }
+
+fn saved_cards() -> Int { test_db.rows("select * from card").size }
+
+test "a card that's sent twice is counted once" {
+  with_server(() => {
+    (antigua, montserrat) = (add_unit("AG"), add_unit("MS"))
+    (a, b) = (stay("US>AG>MS", 1, 5, "a"), stay("US>AG>MS", 1, 5, "b"))
+    expect submit(antigua, [a]).body == `{"added":1,"already_had":0}`
+    expect submit(antigua, [b, a, b]).body == `{"added":1,"already_had":2}`
+    expect submit(antigua, []).body == `{"added":0,"already_had":0}`
+
+    // Each island has its own serials.
+    expect submit(montserrat, [stay("AG>MS>US", 5, 9, "a")]).int_at("added") == 1
+    expect submit(office(), [a]).status() == 403
+    expect saved_cards() == 3
+  })
+}
+
+test "a serial that's on a different card refuses the whole batch" {
+  with_server(() => {
+    antigua = add_unit("AG")
+    (a, b) = (stay("US>AG>MS", 1, 5, "a"), stay("US>AG>MS", 1, 5, "b"))
+    _ = submit(antigua, [a])
+    for other in [Card { ..copy a, party_size: 3 }, Card { ..copy b, party_size: 3 }] {
+      reply = submit(antigua, [b, other])
+      expect reply.status() == 409 and reply.text_at("field") == "cards[1].serial"
+    }
+
+    expect saved_cards() == 1
+  })
+}
+
+test "a bad card refuses the whole batch, and is named" {
+  with_server(() => {
+    antigua = add_unit("AG")
+    good = batch_of([stay("CA>AG>KN", 2, 368, "a"), stay("US>AG>MS", 1, 5, "b")])
+    mistakes = [
+      ("departed", "2027-01-05", "2026-12-31"),
+      ("departed", "2027-01-05", "2028-01-03"),
+      ("arrived", "2027-01-01", "0027-01-01"),
+      ("arrived", "2027-01-01", "2027-02-30"),
+      ("previous_port", `port":"US`, `port":"AG`),
+      ("next_port", "MS", "AG"),
+      ("next_port", "MS", "MNI"),
+      ("serial", `"b"`, `"b/1"`),
+    ]
+    for (field, right, wrong) in mistakes {
+      reply = antigua.post("/cards", good.replace(right, wrong))
+      expect reply.status() == 400 and reply.text_at("field") == "cards[1].{field}"
+    }
+
+    expect antigua.post("/cards", good.replace(`size":2`, `size":0`)).status() == 400
+    expect saved_cards() == 0
+    expect antigua.post("/cards", good).int_at("added") == 2
+  })
+}
+
+test "when batches that overlap come at once, each card is added once" {
+  with_server(() => {
+    antigua = add_unit("AG")
+    cards = ["a", "b", "c"].map(serial => stay("US>AG>MS", 1, 5, serial))
+    added =
+      tasks.map_index(3, at => submit(antigua, [cards[at], cards[(at + 1) % 3]]).int_at("added"))
+    expect added.sum() == 3 and saved_cards() == 3
+
+    // Only one of two different cards gets a serial.
+    statuses =
+      tasks.map_index(2, at => submit(antigua, [stay("US>AG>MS", 1, 5 + at, "d")]).status())
+    expect statuses.has(200) and statuses.has(409)
+  })
+}
+
+test "a batch that's sent again after a crash or a lost reply is saved whole, and once" {
+  set_time_limit(5m)
+  with_server(() => {
+    antigua = add_unit("AG")
+    cards = ["a", "b"].map(serial => stay("US>AG>MS", 1, 5, serial))
+    first = simulate(() => submit(antigua, cards))
+    expect saved_cards() == 2 or (saved_cards() == 0 and first.end is not :status(200))
+    expect submit(antigua, cards).status() == 200 and saved_cards() == 2
   })
 }

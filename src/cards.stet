@@ -1,0 +1,71 @@
+// A statistics unit sends its island's cards.
+import error
+import format
+import json { Json }
+import sql { Row }
+import time
+import server/db { Tx }
+import server/http
+import server/verbs { Verbs }
+import ./access { Unit }
+import ./card { Day, PartySize, Serial, max_nights }
+import ./places { Country, Place }
+
+pub fn add_routes(edit router: http.Router<Text>) {
+  router.with(http.Options { max_body: 8 << 20, cpu: 2s }, group => {
+    group.change("POST /cards", submit)
+  })
+}
+
+// What a party wrote on its card. The island is the caller's, so no unit can write for another.
+data Answers is Json, Row {
+  arrived: Day,
+  departed: Day,
+  party_size: PartySize,
+  home_country: Country,
+  previous_port: Place,
+  next_port: Place,
+}
+
+// Fails with 400 if the answers contradict each other. `prefix` is their path in the request.
+fn Answers.check(self, island: Str, prefix: Str = "") {
+  nights = time.days_between(@arrived, @departed)
+  if nights < 0 { refuse("{prefix}departed", "can't be before the arrival") }
+  if nights > max_nights {
+    refuse("{prefix}departed", "must be within 366 nights of the arrival")
+  }
+
+  if @previous_port == island { refuse("{prefix}previous_port", "can't be this island") }
+  if @next_port == island { refuse("{prefix}next_port", "can't be this island") }
+}
+
+fn refuse(field: Str, take reason: error.Sentence) {
+  fail error.with_field(error.bad_request(reason), field)
+}
+
+data NewCard is Json, Row { serial: Serial, answers: format.Flat<Answers> }
+type NewCards = List<NewCard> where it.size <= 10_000, "can have at most 10,000 cards"
+data Batch is Json { cards: NewCards }
+data Receipt is Json { added: Int, already_had: Int }
+
+// Saves all of the batch or none of it. A card that's sent again is counted once.
+fn submit(unit: Unit, edit tx: Tx, batch: Batch) -> Receipt {
+  for at, new in batch.cards { new.answers.value.check(unit.island(), "cards[{at}].") }
+
+  // Batches that overlap can't deadlock if both insert in the same order.
+  own = access.own_cards(unit)
+  added =
+    tx.insert_all_new_and_count(own, "island, serial", batch.cards.sorted_by(new => new.serial[..]))
+
+  serials = batch.cards.map(new => new.serial)
+  rows = tx.all<NewCard>("select * from {own} where serial = any({serials})")
+  saved = Map.of(rows, row => (row.serial, row.answers.value))
+  for at, new in batch.cards {
+    if saved[new.serial] != new.answers.value {
+      conflict = error.conflict("is already on a different card", code: "serial_taken")
+      fail error.with_field(conflict, "cards[{at}].serial")
+    }
+  }
+
+  Receipt { added, already_had: batch.cards.size - added }
+}
