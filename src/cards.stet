@@ -1,20 +1,26 @@
-// A statistics unit sends its island's cards.
+// A statistics unit sends, reads, corrects and withdraws its island's cards.
 import error
 import format
 import json { Json }
 import sql { Row }
 import time
-import server/db { Tx }
+import server/db { Page, Tx }
 import server/http
+import server/owned
 import server/verbs { Verbs }
 import ./access { Unit }
-import ./card { Day, PartySize, Serial, max_nights }
+import ./card { Card, Day, PartySize, Serial, max_nights }
 import ./places { Country, Place }
 
 pub fn add_routes(edit router: http.Router<Text>) {
   router.with(http.Options { max_body: 8 << 20, cpu: 2s }, group => {
     group.change("POST /cards", submit)
   })
+
+  router.read("GET /cards", list_cards)
+  router.read("GET /cards/:serial", show_card)
+  router.change("PUT /cards/:serial", correct)
+  router.change("DELETE /cards/:serial", withdraw)
 }
 
 // What a party wrote on its card. The island is the caller's, so no unit can write for another.
@@ -68,4 +74,27 @@ fn submit(unit: Unit, edit tx: Tx, batch: Batch) -> Receipt {
   }
 
   Receipt { added, already_had: batch.cards.size - added }
+}
+
+fn list_cards(unit: Unit, paging: owned.Wanted<1000>) -> Page<Card> {
+  db.page<Card>(access.own_cards(unit), "serial", paging.page())
+}
+
+fn show_card(unit: Unit, serial: Serial) -> Card {
+  error.found(db.one<Card>("select * from {access.own_cards(unit)} where serial = {serial}"))
+}
+
+fn correct(unit: Unit, edit tx: Tx, serial: Serial, answers: Answers) {
+  answers.check(unit.island())
+  tx.must_change("""
+    update {access.own_cards(unit)}
+    set arrived = {answers.arrived}, departed = {answers.departed},
+      party_size = {answers.party_size}, home_country = {answers.home_country},
+      previous_port = {answers.previous_port}, next_port = {answers.next_port}
+    where serial = {serial}
+    """)
+}
+
+fn withdraw(unit: Unit, edit tx: Tx, serial: Serial) {
+  tx.must_change("delete from {access.own_cards(unit)} where serial = {serial}")
 }

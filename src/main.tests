@@ -2,6 +2,7 @@
 import json
 import keys { FakeKeys }
 import tasks
+import server/access_test { Customer }
 import server/db { Schema }
 import server/scenarios { Reply, TestClient, anonymous, as_user }
 import server/test_db
@@ -155,4 +156,49 @@ test "a batch that's sent again after a crash or a lost reply is saved whole, an
     expect saved_cards() == 2 or (saved_cards() == 0 and first.end is not :status(200))
     expect submit(antigua, cards).status() == 200 and saved_cards() == 2
   })
+}
+
+fn correct(unit: TestClient, card: Card) -> Reply {
+  unit.put("/cards/{card.serial}", answers_on(card).finish())
+}
+
+test "a unit reads, corrects and withdraws its own cards, and nobody else's" {
+  with_server(() => {
+    (antigua, montserrat) = (add_unit("AG"), add_unit("MS"))
+    (a, b) = (stay("US>AG>MS", 1, 5, "a"), stay("US>AG>MS", 2, 6, "b"))
+    _ = submit(antigua, [b, a])
+    page = antigua.get("/cards?limit=1")
+    expect page.json_at("items") == json.encode([a])
+    expect antigua.get("/cards?after={page.text_at("next")}").json_at("items") == json.encode([b])
+
+    corrected = Card { ..stay("CA>AG>KN", 3, 8, "a"), party_size: 4, home_country: "CA" }
+    expect montserrat.get("/cards").int_at("items.size") == 0
+    expect montserrat.get("/cards/a").status() == 404
+    expect correct(montserrat, corrected).status() == 404
+    expect montserrat.delete("/cards/a").status() == 404
+
+    expect correct(antigua, stay("US>AG>MS", 5, 1, "a")).status() == 400
+    expect correct(antigua, corrected).status() == 204
+    expect antigua.get("/cards/a").body == json.encode(corrected)
+    expect antigua.delete("/cards/a").status() == 204
+    expect antigua.get("/cards").json_at("items") == json.encode([b])
+  })
+}
+
+// ## Access
+
+fn set_up_island(name: Str) -> Customer {
+  code = "XX-{access_test.names.find(name) else panic("it's one of the test's names")}"
+  unit = add_unit(code)
+  cards = [1, 2].map(number => stay("US>{code}>MS", number, 5, "{name}-{number}"))
+  _ = submit(unit, cards)
+  _ = correct(unit, cards[0])
+  _ = unit.get("/cards?after={unit.get("/cards?limit=1").text_at("next")}")
+  Customer { people: [unit], staff: [office()], staff_only: ["POST /islands/*"] }
+}
+
+// This finds each route by itself, and fails if one island can see or change another's cards.
+test "each route keeps islands apart" {
+  set_time_limit(5m)
+  access_test.run(with_server, set_up_island, [:shared("GET /islands")])
 }
