@@ -75,3 +75,6 @@ Cards is tables.OfMember {
 }
 
 pub fn own_cards(unit: Unit) -> sql.Writable<Cards> { Cards.writable(unit.caller.owner()) }
+
+// Every island's, for chaining. package.stet lets only region.stet call this.
+pub fn every_card() -> sql.Rows<Cards> { Cards.whole().shared().read_only() }

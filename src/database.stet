@@ -30,5 +30,12 @@ pub Migrations is db.Schema {
           constraint stay_length check (departed - arrived between 0 and 366))
         """,
     ),
+    db.step(
+      "index_card_dates",
+      """
+        create index card_by_arrival on card (arrived, island, serial);
+        create index card_by_cohort on card (home_country, party_size, arrived, departed)
+        """,
+    ),
   ]
 }

@@ -12,6 +12,7 @@ import ./access { Role }
 import ./cards
 import ./database
 import ./islands
+import ./region
 
 fn add_routes(edit router: http.Router<Text>) {
   // Each row is keyed by a name that its sender chose, so a repeated write can't add it twice.
@@ -19,6 +20,7 @@ fn add_routes(edit router: http.Router<Text>) {
 
   islands.add_routes(edit router)
   cards.add_routes(edit router)
+  region.add_routes(edit router)
   router.health("/healthz", () => true)
 }
 

@@ -185,6 +185,71 @@ test "a unit reads, corrects and withdraws its own cards, and nobody else's" {
   })
 }
 
+// ## Trips
+
+const january: Str = "from=2027-01-01&to=2027-01-31"
+
+// Each trip's serials, as in "a-b", from every page.
+fn trips_in(dates: Str, limit: Int = 1000) -> List<Text> {
+  var found = List<Text>(), after = ""
+  loop {
+    page = json.parse(office().get("/trips?{dates}&limit={limit}&after={after}").body)
+    for trip in page.at("items").items() {
+      found.push(trip.at("cards").decode<List<Card>>().map(card => card.serial).join("-"))
+    }
+
+    after = page.at("next").opt_text() else return found
+  }
+}
+
+test "a late rival opens a link, and a correction or a withdrawal settles it" {
+  with_server(() => {
+    (antigua, montserrat) = (add_unit("AG"), add_unit("MS"))
+    _ = submit(montserrat, [stay("AG>MS>US", 5, 9, "b")])
+    expect office().get("/trips?{january}").text_at("items.0.start") == "missing"
+
+    _ = submit(antigua, [stay("US>AG>MS", 1, 5, "a")])
+    expect trips_in(january) == ["a-b"]
+    expect office().get("/trips?{january}").int_at("items.0.nights") == 8
+
+    _ = submit(montserrat, [stay("AG>MS>US", 6, 9, "c")])
+    expect trips_in(january) == ["a", "b", "c"]
+    expect office().get("/trips?{january}").text_at("items.0.end") == "doubtful"
+
+    _ = correct(montserrat, stay("AG>MS>US", 7, 9, "b"))
+    expect trips_in(january) == ["a-c", "b"]
+
+    _ = antigua.delete("/cards/a")
+    expect trips_in(january) == ["c", "b"]
+  })
+}
+
+test "a trip is listed whole and once, however the period and the pages cut it" {
+  with_server(() => {
+    (antigua, montserrat) = (add_unit("AG"), add_unit("MS"))
+    _ = submit(antigua, [
+      stay("US>AG>MS", -356, 10, "a"),
+      stay("MS>AG>MS", 12, 200, "c"),
+      stay("US>AG>US", 31, 32, "e"),
+      stay("US>AG>US", 32, 33, "f"),
+    ])
+    _ = submit(montserrat, [stay("AG>MS>AG", 10, 12, "b"), stay("AG>MS>US", 201, 202, "d")])
+    for limit in [1, 2, 1000] { expect trips_in(january, limit) == ["a-b-c-d", "e"] }
+
+    expect trips_in("from=2027-07-20&to=2027-07-20") == ["a-b-c-d"]
+    expect trips_in("from=1900-01-01&to=9999-12-31") == ["a-b-c-d", "e", "f"]
+    expect trips_in("from=2030-01-01&to=2030-01-01").is_empty()
+  })
+}
+
+test "only the office sees trips, for a period that makes sense" {
+  with_server(() => {
+    expect add_unit("AG").get("/trips?{january}").status() == 403
+    expect office().get("/trips").status() == 400
+    expect office().get("/trips?from=2027-02-01&to=2027-01-31").status() == 400
+  })
+}
+
 // ## Access
 
 fn set_up_island(name: Str) -> Customer {
@@ -194,7 +259,8 @@ fn set_up_island(name: Str) -> Customer {
   _ = submit(unit, cards)
   _ = correct(unit, cards[0])
   _ = unit.get("/cards?after={unit.get("/cards?limit=1").text_at("next")}")
-  Customer { people: [unit], staff: [office()], staff_only: ["POST /islands/*"] }
+  _ = office().get("/trips?{january}")
+  Customer { people: [unit], staff: [office()], staff_only: ["POST /islands/*", "GET /trips"] }
 }
 
 // This finds each route by itself, and fails if one island can see or change another's cards.

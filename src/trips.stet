@@ -1,4 +1,5 @@
 // Follows the links between cards into whole trips.
+import json { Json }
 import ./card { Card }
 import ./links { Link, Links, are_sole_fits, fits }
 import ./places
@@ -8,6 +9,8 @@ pub type End =
   | outside   // The port is at home, or isn't on an island that takes part.
   | missing   // The port is on an island that takes part, but no card there fits.
   | doubtful  // Some card fits, but the link was left open.
+
+pub End is Json
 
 pub data Trip { cards: List<Card>, start: End, end: End } where not cards.is_empty()
 
