@@ -35,3 +35,11 @@ pub Card is Json
 pub Card is Row
 
 pub fn Card.nights(self) -> Int { time.days_between(@arrived, @departed) }
+
+// What stays the same on all of a party's cards.
+pub data Cohort { home_country: Text, party_size: Int }
+pub Cohort is Row
+
+pub fn Card.cohort(self) -> Cohort {
+  Cohort { home_country: @home_country, party_size: @party_size }
+}

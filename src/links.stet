@@ -1,5 +1,5 @@
 // Which cards fit together, and which of those fits are certain enough to link.
-import ./card { Card }
+import ./card { Card, Cohort }
 
 // The rule, as a unit would check it by hand. The party may have spent one night at sea.
 pub spec fn fits(earlier: Card, later: Card) -> Bool {
@@ -21,31 +21,21 @@ pub spec fn are_sole_fits(cards: [Card], earlier: Int, later: Int) -> Bool {
 }
 
 // All that the cards on both sides of a journey have to agree on, apart from the day.
-pub data Leg { from: Text, to: Text, party_size: Int, home_country: Text }
+pub data Leg { from: Text, to: Text, cohort: Cohort }
 
 // One side of a journey between two ports.
 pub data Crossing { leg: Leg, day: Int }
 
 pub fn departure(card: Card) -> Crossing {
   Crossing {
-    leg: Leg {
-      from: card.island,
-      to: card.next_port,
-      party_size: card.party_size,
-      home_country: card.home_country,
-    },
+    leg: Leg { from: card.island, to: card.next_port, cohort: card.cohort() },
     day: card.departed.day_number(),
   }
 }
 
 pub fn arrival(card: Card) -> Crossing {
   Crossing {
-    leg: Leg {
-      from: card.previous_port,
-      to: card.island,
-      party_size: card.party_size,
-      home_country: card.home_country,
-    },
+    leg: Leg { from: card.previous_port, to: card.island, cohort: card.cohort() },
     day: card.arrived.day_number(),
   }
 }

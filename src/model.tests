@@ -31,3 +31,30 @@ pub fn trips(cards: [Card]) -> List<List<Card>> {
   tails = cards.map(card => follow(cards, card))
   tails.filter(tail => not tails.any(other => other[1..].has(tail[0])))
 }
+
+// Tries every way of giving each card a next card, or none, and returns the fewest
+// people that could have filled in all the cards. `next` has the choices made for earlier cards.
+pub fn fewest_people(cards: [Card], next: [Int?] = []) -> Int {
+  at = next.size
+  if at == cards.size {
+    var people = 0
+    for last, card in cards {
+      if next[last] is none { people += card.party_size }
+    }
+
+    return people
+  }
+
+  var fewest = fewest_people(cards, next + [none])
+  for later, card in cards {
+    if fits(cards[at], card) and not next.has(later) and not leads_to(next, later, at) {
+      fewest = min(fewest, fewest_people(cards, next + [some(later)]))
+    }
+  }
+
+  fewest
+}
+
+fn leads_to(next: [Int?], from: Int, to: Int) -> Bool {
+  from == to or (from < next.size and next[from] is some(later) and leads_to(next, later, to))
+}

@@ -1,13 +1,12 @@
 // The routes that look across all of the islands' cards. Trips aren't stored. They're worked out
 // for each request, so a late or corrected card can't leave a stale link behind.
 import json { Json }
-import sql { Row }
 import server/db { Page, Tx }
 import server/http { Staff }
 import server/owned
 import server/verbs { Verbs }
 import ./access
-import ./card { Card, max_nights }
+import ./card { Card, Cohort, max_nights }
 import ./period { Period }
 import ./trips { End, Trip }
 
@@ -16,8 +15,6 @@ pub fn add_routes(edit router: http.Router<Text>) {
     group.query("GET /trips", list_trips)
   })
 }
-
-data Cohort is Row { home_country: Text, party_size: Int }
 
 // Cards of different cohorts never fit, so each cohort is read and chained by itself. A long trip
 // then widens only its own cohort's read.

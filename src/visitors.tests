@@ -1,0 +1,81 @@
+import random
+import ./card { Card }
+import ./model
+import ./samples { crowd, day, islands, stay }
+
+fn visitors_in(cards: [Card], from: Int = 1, to: Int = 100) -> Range {
+  period = Period { from: day(from), to: day(to) }
+  found = trips.chain(cards, islands()).filter(trip => trip.cards.any(card => period.has(card)))
+  count(found, period)
+}
+
+test most_pairs {
+  [], [1]           => 0
+  [1, 2], [2, 3]    => 2
+  [2, 2], [1, 4]    => 0
+  [1, 1, 1], [1, 2] => 2
+  [1, 5], [5, 5]    => 1
+}
+
+test "a couple on four islands is two visitors" {
+  cards = [
+    stay("US>AG>MS", 1, 2),
+    stay("AG>MS>KN", 2, 4),
+    stay("MS>KN>BB", 4, 6),
+    stay("KN>BB>US", 7, 9),
+  ]
+  expect visitors_in(cards) == Range { low: 2, high: 2 }
+  expect visitors_in(cards, 2, 4) == Range { low: 2, high: 2 }
+  expect visitors_in(cards, 8, 9) == Range { low: 0, high: 0 }
+}
+
+test "a doubtful link makes a range, if both of its cards are in the period" {
+  cards = [stay("US>AG>MS", 1, 5), stay("AG>MS>US", 5, 9), stay("AG>MS>US", 6, 9)]
+  expect visitors_in(cards) == Range { low: 4, high: 6 }
+  expect visitors_in(cards, 1, 5) == Range { low: 2, high: 4 }
+  expect visitors_in(cards, 2, 9) == Range { low: 4, high: 4 }
+}
+
+test "day visits that go in a circle are still somebody's" {
+  expect visitors_in([stay("MS>AG>MS", 1, 1), stay("AG>MS>AG", 1, 1)]) == Range { low: 2, high: 4 }
+}
+
+test "the low end is the fewest people who could have filled in the period's cards" (seed: u64) {
+  for size in 1..=9 {
+    cards = crowd(seed +% u64(size), size)
+    for (from, to) in [(1, 9), (2, 3)] {
+      counted = cards.filter(card => day(from) <= card.arrived <= day(to))
+      (range, fewest) = (visitors_in(cards, from, to), model.fewest_people(counted))
+      expect range.low <= fewest <= range.high <= counted.sum(card => card.party_size)
+
+      // Only a circle lets it fall short, and that takes two day visits that fit.
+      day_visits = counted.filter(card => card.arrived == card.departed)
+      if not day_visits.any(a => day_visits.any(b => a.arrived == b.arrived and model.fits(a, b))) {
+        expect range.low == fewest
+      }
+    }
+  }
+}
+
+test "the range has the true number of travelers" (seed: u64) {
+  var rng = random.new(seed), cards = List<Card>(), people = 0
+  ports = ["AG", "BB", "KN", "MS"]
+  for _ in 0..rng.below(60) {
+    var previous = "US", island = rng.below(4), arrived = 1 + rng.below(20), is_counted = false
+    party_size = 1 + rng.below(2)
+    for stops_left in reverse 0..1 + rng.below(5) {
+      (next, departed) = ((island + 1 + rng.below(3)) % 4, arrived + rng.below(4))
+      route = "{previous}>{ports[island]}>{if stops_left == 0 { "US" } else { ports[next] }}"
+      cards.push(Card { ..stay(route, arrived, departed), party_size })
+      if 5 <= arrived <= 15 { is_counted = true }
+      previous = ports[island]
+      island = next
+      arrived = departed + rng.below(2)
+    }
+
+    if is_counted { people += party_size }
+  }
+
+  range = visitors_in(cards, 5, 15)
+  expect range.low <= people <= range.high
+}
