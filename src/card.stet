@@ -35,6 +35,7 @@ pub Card is Json
 pub Card is Row
 
 pub fn Card.nights(self) -> Int { time.days_between(@arrived, @departed) }
+pub fn Card.visitor_nights(self) -> Int { @party_size * @nights() }
 
 // What stays the same on all of a party's cards.
 pub data Cohort { home_country: Text, party_size: Int }

@@ -250,6 +250,39 @@ test "only the office sees trips, for a period that makes sense" {
   })
 }
 
+// ## The report
+
+test "the report tells visitors from arrivals, for any unit" {
+  with_server(() => {
+    (antigua, montserrat) = (add_unit("AG"), add_unit("MS"))
+    _ = submit(antigua, [stay("US>AG>MS", 1, 5, "a"), stay("MS>AG>US", 9, 9, "c")])
+    _ = submit(montserrat, [stay("AG>MS>AG", 5, 9, "b")])
+    reply = montserrat.get("/report?{january}")
+    expect reply.int_at("arrivals") == 6 and reply.int_at("visitor_nights") == 16
+    expect reply.json_at("visitors") == `{"low":2,"high":2}`
+    expect reply.json_at("islands.0") == `{"island":"AG","cards":2,"arrivals":4,"visitor_nights":8}`
+
+    _ = submit(montserrat, [stay("AG>MS>US", 6, 7, "d")])
+    expect office().get("/report?{january}").json_at("visitors") == `{"low":4,"high":6}`
+    expect anonymous().get("/report?{january}").status() == 401
+  })
+}
+
+test "a report that's read during writes adds up" {
+  with_server(() => {
+    units = [add_unit("AG"), add_unit("MS")]
+    cards = [stay("US>AG>MS", 1, 5), stay("AG>MS>US", 5, 9)]
+    replies = simulate(only: [], () => tasks.map_index(3, at => {
+      if at < 2 { submit(units[at], [cards[at]]) } else { office().get("/report?{january}") }
+    }))
+
+    seen = replies[2].int_at("cards")
+    expect replies[2].int_at("visitor_nights") == 8 * seen
+    expect replies[2].int_at("visitors.high") == 2 * min(seen, 1)
+    expect trips_in(january) == ["1-1"]
+  })
+}
+
 // ## Access
 
 fn set_up_island(name: Str) -> Customer {
@@ -260,11 +293,15 @@ fn set_up_island(name: Str) -> Customer {
   _ = correct(unit, cards[0])
   _ = unit.get("/cards?after={unit.get("/cards?limit=1").text_at("next")}")
   _ = office().get("/trips?{january}")
+  _ = unit.get("/report?{january}")
   Customer { people: [unit], staff: [office()], staff_only: ["POST /islands/*", "GET /trips"] }
 }
 
 // This finds each route by itself, and fails if one island can see or change another's cards.
 test "each route keeps islands apart" {
   set_time_limit(5m)
-  access_test.run(with_server, set_up_island, [:shared("GET /islands")])
+  access_test.run(with_server, set_up_island, [
+    :shared("GET /islands"),
+    :shared_reply("GET /report"),
+  ])
 }

@@ -2,25 +2,30 @@
 // for each request, so a late or corrected card can't leave a stale link behind.
 import json { Json }
 import server/db { Page, Tx }
-import server/http { Staff }
+import server/http { SignedIn, Staff }
 import server/owned
 import server/verbs { Verbs }
 import ./access
 import ./card { Card, Cohort, max_nights }
 import ./period { Period }
+import ./report { Report }
 import ./trips { End, Trip }
 
 pub fn add_routes(edit router: http.Router<Text>) {
   router.with(http.Options { time_limit: 2m, cpu: 60s, memory: 2 << 30 }, group => {
     group.query("GET /trips", list_trips)
+    group.query("GET /report", show_report)
   })
+}
+
+fn read_islands(edit tx: Tx) -> Set<Text> {
+  Set.of(tx.all<Text>("select code from {access.islands()}"))
 }
 
 // Cards of different cohorts never fit, so each cohort is read and chained by itself. A long trip
 // then widens only its own cohort's read.
-fn read_trips(edit tx: Tx, period: Period) -> List<Trip> {
+fn read_trips(edit tx: Tx, period: Period, islands: Set<Text>) -> List<Trip> {
   cards = access.every_card()
-  islands = Set.of(tx.all<Text>("select code from {access.islands()}"))
   cohorts = tx.all<Cohort>("""
     select distinct home_country, party_size from {cards}
     where arrived between {period.from} and {period.to}
@@ -55,7 +60,8 @@ fn list_trips(
   (some(first), some(last)) = (page.items.first(), page.items.last())
     else return Page { items: [], next: none }
 
-  found = read_trips(edit tx, Period { from: first.arrived, to: last.arrived })
+  islands = read_islands(edit tx)
+  found = read_trips(edit tx, Period { from: first.arrived, to: last.arrived }, islands)
   by_opening_card = Map.of(found, trip => {
     (
       trip.cards.first_where(card => period.has(card)) else panic("it has a card in the period"),
@@ -69,4 +75,9 @@ fn list_trips(
   })
 
   Page { items, next: page.next }
+}
+
+fn show_report(_: SignedIn<Text>, edit tx: Tx, period: Period) -> Report {
+  islands = read_islands(edit tx)
+  report.build(read_trips(edit tx, period, islands), period, islands)
 }

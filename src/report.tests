@@ -1,0 +1,41 @@
+import ./samples { crowd, day, islands, stay }
+
+fn report_on(cards: [Card], from: Int = 1, to: Int = 100) -> Report {
+  period = Period { from: day(from), to: day(to) }
+  found = trips.chain(cards, islands()).filter(trip => trip.cards.any(card => period.has(card)))
+  build(found, period, islands())
+}
+
+test "a period with no cards has zeros for every island" {
+  empty = report_on([])
+  expect empty.arrivals == 0 and empty.visitors == Range { low: 0, high: 0 }
+  expect empty.islands == ["AG", "BB", "KN", "MS"].map(island => IslandTotals { island })
+}
+
+test "each trip is counted by how it ends" {
+  cards = [
+    stay("US>AG>US", 1, 2),
+    stay("US>AG>KN", 1, 2),
+    stay("KN>BB>US", 1, 2),
+    stay("BB>AG>MS", 1, 5),
+    stay("AG>MS>US", 5, 6),
+    stay("AG>MS>US", 5, 7),
+  ]
+  expect report_on(cards).trips
+    == TripCounts { complete: 1, with_doubtful_link: 3, with_missing_card: 2 }
+}
+
+test "an island's totals are those of its cards that arrived in the period" (seed: u64) {
+  cards = crowd(seed, 20)
+  counted = cards.filter(card => 2 <= card.arrived.day <= 4)
+  made = report_on(cards, 2, 4)
+  expect made.cards == counted.size and made.arrivals == counted.sum(card => card.party_size)
+  expect made.visitor_nights
+    == counted.sum(card => card.party_size * (card.departed.day - card.arrived.day))
+  for totals in made.islands {
+    own = counted.filter(card => card.island == totals.island)
+    expect totals.cards == own.size and totals.arrivals == own.sum(card => card.party_size)
+    expect totals.visitor_nights
+      == own.sum(card => card.party_size * (card.departed.day - card.arrived.day))
+  }
+}
