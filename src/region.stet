@@ -77,7 +77,9 @@ fn list_trips(
   Page { items, next: page.next }
 }
 
-fn show_report(_: SignedIn<Text>, edit tx: Tx, period: Period) -> Report {
+data Detail is http.Query { circuits: Size = 20 }
+
+fn show_report(_: SignedIn<Text>, edit tx: Tx, period: Period, detail: Detail) -> Report {
   islands = read_islands(edit tx)
-  report.build(read_trips(edit tx, period, islands), period, islands)
+  report.build(read_trips(edit tx, period, islands), period, islands, detail.circuits)
 }

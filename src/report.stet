@@ -1,6 +1,7 @@
 // A period's figures. Arrivals, visitors and visitor nights count people, and not parties.
 import json { Json }
 import ./card { Card, Day }
+import ./circuits { Circuit }
 import ./period { Period }
 import ./trips { End, Trip }
 import ./visitors { Range }
@@ -14,6 +15,7 @@ pub data Report {
   visitor_nights: Int,
   trips: TripCounts,
   islands: List<IslandTotals>,
+  circuits: List<Circuit>,
 }
 
 pub Report is Json
@@ -25,7 +27,7 @@ pub data TripCounts { complete: Int, with_doubtful_link: Int, with_missing_card:
 pub data IslandTotals { island: Text, cards: Int = 0, arrivals: Int = 0, visitor_nights: Int = 0 }
 
 // Each of `found` has an arrival in `period`, and `islands` has every card's island.
-pub fn build(found: [Trip], period: Period, islands: Set<Text>) -> Report {
+pub fn build(found: [Trip], period: Period, islands: Set<Text>, max_circuits: Size) -> Report {
   totals = by_island(found, period, islands)
   Report {
     from: period.from,
@@ -36,6 +38,7 @@ pub fn build(found: [Trip], period: Period, islands: Set<Text>) -> Report {
     visitor_nights: totals.sum(island => island.visitor_nights),
     trips: count_trips(found),
     islands: totals,
+    circuits: circuits.most_common(found, max_circuits),
   }
 }
 

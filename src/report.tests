@@ -3,7 +3,7 @@ import ./samples { crowd, day, islands, stay }
 fn report_on(cards: [Card], from: Int = 1, to: Int = 100) -> Report {
   period = Period { from: day(from), to: day(to) }
   found = trips.chain(cards, islands()).filter(trip => trip.cards.any(card => period.has(card)))
-  build(found, period, islands())
+  build(found, period, islands(), 20)
 }
 
 test "a period with no cards has zeros for every island" {
