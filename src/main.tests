@@ -262,6 +262,8 @@ test "the report tells visitors from arrivals, for any unit" {
     expect reply.json_at("visitors") == `{"low":2,"high":2}`
     expect reply.json_at("islands.0") == `{"island":"AG","cards":2,"arrivals":4,"visitor_nights":8}`
     expect reply.json_at("circuits.0.islands") == `["AG","MS","AG"]`
+    expect reply.text_at("gateways.0.island") == "AG"
+    expect reply.int_at("gateways.0.nights_elsewhere") == 8
     expect montserrat.get("/report?{january}&circuits=0").int_at("circuits.size") == 0
 
     _ = submit(montserrat, [stay("AG>MS>US", 6, 7, "d")])

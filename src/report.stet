@@ -2,6 +2,7 @@
 import json { Json }
 import ./card { Card, Day }
 import ./circuits { Circuit }
+import ./gateways { Gateway }
 import ./period { Period }
 import ./trips { End, Trip }
 import ./visitors { Range }
@@ -16,6 +17,7 @@ pub data Report {
   trips: TripCounts,
   islands: List<IslandTotals>,
   circuits: List<Circuit>,
+  gateways: List<Gateway>,
 }
 
 pub Report is Json
@@ -39,6 +41,7 @@ pub fn build(found: [Trip], period: Period, islands: Set<Text>, max_circuits: Si
     trips: count_trips(found),
     islands: totals,
     circuits: circuits.most_common(found, max_circuits),
+    gateways: gateways.rank(found, period, islands),
   }
 }
 
