@@ -1,0 +1,132 @@
+#!/usr/bin/env python3
+"""Sends a made-up year of travel to the built server in the largest batches that it takes, and
+checks the report against the travelers. CARDS sets how many cards there are."""
+import collections
+import concurrent.futures
+import datetime
+import json
+import os
+import random
+import subprocess
+import time
+import urllib.error
+import urllib.request
+
+CARDS = int(os.environ.get("CARDS", 50_000))
+BATCH = 10_000
+ADMIN_TOKEN = "the-office-token-for-this-script"
+ISLANDS = ["AG", "AI", "BB", "BQ-SA", "DM", "GD", "KN", "LC", "MS", "SX", "TT", "VC"]
+HOMES = ["US"] * 10 + ["GB"] * 3 + ["CA"] * 3 + ["FR", "DE", "NL", "BR"]
+ALL_TIME = "from=1900-01-01&to=9999-12-31"
+
+
+def call(path, token, body=None):
+    data = None if body is None else json.dumps(body).encode()
+    headers = {"authorization": f"Bearer {token}", "content-type": "application/json"}
+    with urllib.request.urlopen(urllib.request.Request(os.environ["URL"] + path, data, headers)) as reply:
+        return json.load(reply)
+
+
+def timed(label, action):
+    start = time.monotonic()
+    result = action()
+    print(f"{label}: {time.monotonic() - start:.2f} s", flush=True)
+    return result
+
+
+def travel():
+    """Returns each island's cards, the people who traveled and the nights that they spent."""
+    rng = random.Random(1)
+    cards = collections.defaultdict(list)
+    count = people = nights = 0
+    while count < CARDS:
+        home, party_size = rng.choice(HOMES), rng.choice([1, 1, 2, 2, 2, 2, 3, 4, 5, 8])
+        ports = [home] + rng.sample(ISLANDS, rng.choice([1, 1, 1, 2, 2, 3, 4])) + [home]
+        arrived = datetime.date(2026, 1, 1) + datetime.timedelta(rng.randrange(365))
+        people += party_size
+        for previous, island, following in zip(ports, ports[1:], ports[2:]):
+            stay = 366 if rng.randrange(2000) == 0 else rng.randrange(10)
+            departed = arrived + datetime.timedelta(stay)
+            cards[island].append({
+                "serial": f"{count:064}", "arrived": str(arrived), "departed": str(departed),
+                "party_size": party_size, "home_country": home,
+                "previous_port": previous, "next_port": following,
+            })
+            arrived = departed + datetime.timedelta(rng.randrange(2))
+            count += 1
+            nights += party_size * stay
+    return cards, people, nights
+
+
+def wait_until_ready():
+    for _ in range(600):
+        try:
+            return urllib.request.urlopen(os.environ["URL"] + "/healthz").close()
+        except OSError:
+            time.sleep(0.1)
+    raise SystemExit("the server didn't start")
+
+
+def send_all(cards, tokens):
+    """The units send at the same time. Returns how many cards were new."""
+    def send(island):
+        own = cards[island]
+        batches = [own[at:at + BATCH] for at in range(0, len(own), BATCH)]
+        return sum(call("/cards", tokens[island], {"cards": batch})["added"] for batch in batches)
+
+    with concurrent.futures.ThreadPoolExecutor(len(tokens)) as pool:
+        return sum(pool.map(send, tokens))
+
+
+def check_largest_batch(token, card):
+    batch = [card | {"serial": f"{number:x>64}"} for number in range(BATCH + 1)]
+    try:
+        call("/cards", token, {"cards": batch})
+        raise SystemExit("an oversized batch was taken")
+    except urllib.error.HTTPError as refusal:
+        assert refusal.code == 400, refusal
+    assert timed("largest batch", lambda: call("/cards", token, {"cards": batch[:BATCH]}))["added"] == BATCH
+
+
+def main():
+    wait_until_ready()
+    tokens = {}
+    for code in ISLANDS:
+        call("/islands", ADMIN_TOKEN, {"code": code, "name": code})
+        tokens[code] = call(f"/islands/{code}/token", ADMIN_TOKEN, {})["token"]
+
+    cards, people, nights = travel()
+    every_card = [card for own in cards.values() for card in own]
+    assert timed(f"{len(every_card)} cards", lambda: send_all(cards, tokens)) == len(every_card)
+    assert timed("the same again", lambda: send_all(cards, tokens)) == 0
+
+    report = timed("whole report", lambda: call(f"/report?{ALL_TIME}", tokens["BB"]))
+    print(f"{people} people made {report['arrivals']} arrivals, and were counted as {report['visitors']}")
+    assert report["arrivals"] == sum(card["party_size"] for card in every_card)
+    assert report["visitor_nights"] == nights
+    assert report["visitors"]["low"] <= people < report["visitors"]["high"] < report["arrivals"]
+
+    # A week's pages of trips have each of its cards once, and agree with its report.
+    week = "from=2026-06-01&to=2026-06-07"
+    report = timed("a week's report", lambda: call(f"/report?{week}", ADMIN_TOKEN))
+    page = timed("a page of trips", lambda: call(f"/trips?{week}", ADMIN_TOKEN))
+    trips = page["items"]
+    while page.get("next"):
+        page = call(f"/trips?{week}&after={page['next']}", ADMIN_TOKEN)
+        trips += page["items"]
+
+    def in_week(some):
+        return sorted(card["serial"] for card in some if "2026-06-01" <= card["arrived"] <= "2026-06-07")
+
+    assert in_week(card for trip in trips for card in trip["cards"]) == in_week(every_card)
+    assert sum(trip["cards"][0]["party_size"] for trip in trips) == report["visitors"]["high"]
+
+    check_largest_batch(tokens["BB"], cards["BB"][0])
+
+
+server = subprocess.Popen([os.environ["PROGRAM"]], env=os.environ | {"ADMIN_TOKEN": ADMIN_TOKEN})
+try:
+    main()
+finally:
+    server.terminate()
+    server.wait()
