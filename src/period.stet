@@ -1,6 +1,7 @@
 // The dates that someone asks about, and the whole trips that have an arrival on them.
 import server/http
 import ./card { Card, Day }
+import ./compute
 import ./trips { Trip }
 
 // Both dates are included.
@@ -27,8 +28,11 @@ pub fn Period.whole_trips<E>(
   var margin = first_margin
   var window = Window { first: @from.day_number() - margin, last: @to.day_number() + margin }
   loop {
-    var found = trips.chain(cards_during(window), islands)
-    found.retain(trip => trip.cards.any(card => @has(card)))
+    cards = cards_during(window)
+    found = compute.aside(() => {
+      trips.chain(cards, islands).filter(trip => trip.cards.any(card => @has(card)))
+    })
+
     needed = days_that_decide(found) else return found
     if window.first <= needed.first and needed.last <= window.last { return found }
 

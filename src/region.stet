@@ -7,6 +7,7 @@ import server/owned
 import server/verbs { Verbs }
 import ./access
 import ./card { Card, Cohort, max_nights }
+import ./compute
 import ./period { Period }
 import ./report { Report }
 import ./trips { End, Trip }
@@ -81,5 +82,6 @@ data Detail is http.Query { circuits: Size = 20 }
 
 fn show_report(_: SignedIn<Text>, edit tx: Tx, period: Period, detail: Detail) -> Report {
   islands = read_islands(edit tx)
-  report.build(read_trips(edit tx, period, islands), period, islands, detail.circuits)
+  found = read_trips(edit tx, period, islands)
+  compute.aside(() => report.build(found, period, islands, detail.circuits))
 }
