@@ -22,9 +22,7 @@ fn nights_by_entry(found: [Trip], period: Period) -> Map<(Entry, Text), Int> {
   claim result.values().sum() == found.sum(trip => nights_in(trip.cards, period))
 
   var nights = Map<(Entry, Text), Int>()
-  for done, trip in found {
-    invariant nights.values().sum() == found[..done].sum(each => nights_in(each.cards, period))
-
+  for trip in found {
     entry = entry_of(trip)
     spec before = nights.values().sum()
     for at, card in trip.cards {

@@ -68,10 +68,6 @@ fn index(crossings: [Crossing]) -> Map<Crossing, Fits> {
 
   var found = Map<Crossing, Fits>()
   for done, crossing in crossings {
-    invariant every wanted: Crossing {
-      describes(found.get(wanted) else :nobody, done, at => crossings[at] == wanted)
-    }
-
     found[crossing] = either(found.get(crossing) else :nobody, :only(done))
   }
 

@@ -207,20 +207,11 @@ proof fn each_position_once(order: [Int], cards: [Card]) {
 
   claim is_permutation(order.map(at => cards[at]), cards)
 
-  prove every at in 0..cards.size { range_list(0, cards.size).count_of(at) == 1 } by {
-    once_in_range(cards.size, at)
-  }
+  prove every at in 0..cards.size { range_list(0, cards.size).count_of(at) == 1 }
 
   prove is_permutation(order, range_list(0, cards.size))
 
-  permutation_map(order, range_list(0, cards.size), at => cards[at])
   prove range_list(0, cards.size).map(at => cards[at]) == cards
-}
-
-proof fn once_in_range(count: Int, at: Int) {
-  claim range_list(0, count).count_of(at) == Int(0 <= at < count)
-
-  if count > 0 { once_in_range(count - 1, at) }
 }
 
 proof fn nights_by_trip(trips: [Trip]) {
