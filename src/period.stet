@@ -5,7 +5,7 @@ import ./compute
 import ./trips { Trip }
 
 // Both dates are included.
-pub data Period { from: Day, to: Day } where from <= to, "`from` can't be after `to`"
+pub data Period { from: Day, to: Day } where from <= to, "needs `from` to be on or before `to`"
 pub Period is http.Query
 
 // A card counts in the period of its arrival, with all of its nights.
