@@ -9,7 +9,7 @@ SPEC.md is a short brief, so these were decided here. Each is the owner's to cha
   at sea. That night is on no card, so it isn't counted.
 - **Should a missing card widen the range?** It doesn't. The range covers the doubtful links between
   the cards that were sent. A party whose middle card was never sent counts as two, so the report says
-  how many cards lead to an island that has no card for them. Nothing scales a sample up.
+  how many trips have a missing card. Nothing scales a sample up.
 - **What is a gateway?** The island where a trip enters the region. The island that it leaves from,
   and those that it passes through, get no credit.
 - **What is a port?** The island or country that it's in, and not one airport or harbor.
@@ -25,3 +25,23 @@ SPEC.md is a short brief, so these were decided here. Each is the owner's to cha
 5. A card that's sent twice is counted once.
 6. The trips depend only on the cards, and not on the order they came in or the dates asked about.
 7. No unit can read or change another island's cards.
+
+## Other rules
+- A period includes both of its dates. A card counts in the period of its arrival, with all of its
+  nights. So months add up for arrivals and nights, but not for visitors.
+- A trip's `nights` are the party's. The report's nights are multiplied by the party's size.
+- The range's high end counts each trip as a different party. Its low end joins as many trips as the
+  doubtful links allow at once, and is the likelier figure when few cards are missing.
+- A stay of no nights is a card like any other. If such cards fit in a circle, their links are all
+  left open, and the low end may be lower than any real way of joining them.
+- The region is the registered islands. Any other port is outside it, and so is a port in the party's
+  home country, unless a card there fits.
+- A circuit is a complete trip of two or more stays, in their order. It shows all of the trip's nights,
+  even those outside the period.
+- If a trip starts at an open link, it has no certain gateway. Its nights elsewhere are shown as
+  unresolved under the island that it came from.
+- A trip with both a doubtful link and a missing card is counted with the doubtful ones.
+- A card is refused if it leaves before it arrives, is longer than 366 nights, is dated before 1900,
+  has a party outside 1 to 10,000, or names its own island as a port.
+- A serial is 1 to 64 letters, digits, hyphens or underscores. A withdrawn card's serial is free again.
+- Only a code's form is checked, and not that ISO 3166 lists it. An island can't be renamed or removed.
