@@ -7,7 +7,11 @@ import server/db { Schema }
 import server/scenarios { Reply, TestClient, anonymous, as_user }
 import server/test_db
 import ./card { Card }
-import ./samples { stay }
+import ./model
+import ./period { Period }
+import ./samples { crowd, day, stay }
+import ./trips { End, Trip }
+import ./report
 
 with scenarios
 
@@ -284,6 +288,105 @@ test "a report that's read during writes adds up" {
     expect replies[2].int_at("visitor_nights") == 8 * seen
     expect replies[2].int_at("visitors.high") == 2 * min(seen, 1)
     expect trips_in(january) == ["1-1"]
+  })
+}
+
+// ## The server against the plain version
+
+// Registers the samples' islands, and has each unit send its own of `cards`.
+fn send_all(cards: [Card]) {
+  for code in samples.islands() {
+    own = cards.filter(card => card.island == code)
+    expect submit(add_unit(code), own).int_at("added") == own.size
+  }
+}
+
+// The server reads each cohort's cards by itself, in a window of dates. `all_trips` come from the
+// plain version, which saw every card at once.
+fn expect_trips_of(all_trips: [Trip], from: Int, to: Int) {
+  expected = all_trips.filter(trip => trip.cards.any(card => day(from) <= card.arrived <= day(to)))
+  dates = "from={day(from)}&to={day(to)}"
+  page = json.parse(office().get("/trips?{dates}&limit=1000").body)
+  listed = page.at("items").items().map(trip => Trip {
+    cards: trip.at("cards").decode<List<Card>>(),
+    start: trip.at("start").decode<End>(),
+    end: trip.at("end").decode<End>(),
+  })
+
+  expect expected.filter(trip => not listed.has(trip)) == []
+  expect listed.size == expected.size
+
+  made = report.build(expected, Period { from: day(from), to: day(to) }, samples.islands(), 20)
+  expect office().get("/report?{dates}").body == json.encode(made)
+}
+
+fn in_cohort(cards: [Card], home_country: Str, party_size: Int) -> List<Card> {
+  cards.map(card => {
+    Card { ..card, serial: "{home_country}-{party_size}-{card.serial}", home_country, party_size }
+  })
+}
+
+// Each party's size is its distance from the period, so it's read in a window of its own. One of
+// them has its rival on the first or last day of the first window, and another on the second's.
+test "a rival is seen on any day before or after the period, even after the longest stay" {
+  var cards = List<Card>()
+  for gap in 1..=95 {
+    before = [
+      stay("US>AG>MS", -gap - 367, -gap - 1, "rival"),
+      stay("US>AG>MS", -gap, -gap),
+      stay("AG>MS>KN", -gap, 0),
+      stay("MS>KN>US", 0, 0),
+    ]
+    after = [
+      stay("US>AG>MS", 0, gap),
+      stay("AG>MS>US", gap, gap),
+      stay("AG>MS>US", gap + 1, gap + 367, "rival"),
+    ]
+    cards.append(in_cohort(before, "CA", gap) + in_cohort(after, "GB", gap))
+  }
+
+  all_trips = model.trips_with_ends(cards, samples.islands())
+  expect all_trips.count(trip => trip.cards.size == 2 and trip.start == :doubtful) == 95
+  with_server(() => {
+    send_all(cards)
+    expect_trips_of(all_trips, 0, 0)
+  })
+}
+
+test "a cohort is found by a card on either of the period's dates, and keeps to its own cards" {
+  var cards = List<Card>()
+  for arrived in 1..=5 {
+    for home_country in ["CA", "US"] {
+      stays = [stay("US>AG>MS", arrived, 9), stay("AG>MS>US", 9, 12)]
+      cards.append(in_cohort(stays, home_country, arrived))
+    }
+  }
+
+  all_trips = model.trips_with_ends(cards, samples.islands())
+  expect all_trips.size == 10
+  with_server(() => {
+    send_all(cards)
+    expect_trips_of(all_trips, 2, 4)
+  })
+}
+
+test "any period's trips and report are those of the plain version" (seed: u64) {
+  set_time_limit(2m)
+
+  // Stretching the calendar puts the ends of stays on and around the windows' edges.
+  stretch = [1, 29, 30, 31, 90][Int(seed % 5)]
+  cards = crowd(seed, 12).map(card => Card {
+    ..card,
+    arrived: day(card.arrived.day * stretch + Int(card.nights() == 1)),
+    departed: day(card.departed.day * stretch),
+  })
+
+  all_trips = model.trips_with_ends(cards, samples.islands())
+  with_server(() => {
+    send_all(cards)
+    for (from, to) in [(1, 1), (2, 3), (4, 4), (1, 9)] {
+      expect_trips_of(all_trips, from * stretch, to * stretch)
+    }
   })
 }
 

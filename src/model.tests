@@ -1,6 +1,7 @@
 // A slow, plain version of the rules, which calls nothing of the program's.
 import time
 import ./card { Card }
+import ./trips as chained { End, Trip }
 
 pub fn fits(earlier: Card, later: Card) -> Bool {
   earlier.next_port == later.island
@@ -30,6 +31,23 @@ fn follow(cards: [Card], first: Card) -> List<Card> {
 pub fn trips(cards: [Card]) -> List<List<Card>> {
   tails = cards.map(card => follow(cards, card))
   tails.filter(tail => not tails.any(other => other[1..].has(tail[0])))
+}
+
+fn end_at(port: Str, card: Card, has_fit: Bool, islands: Set<Text>) -> End {
+  if has_fit { return :doubtful }
+  if islands.has(port) and not port.starts_with(card.home_country) { :missing } else { :outside }
+}
+
+// The same trips, with what's known of their ends.
+pub fn trips_with_ends(cards: [Card], islands: Set<Text>) -> List<Trip> {
+  trips(cards).map(stays => {
+    (first, last) = (stays[0], stays[stays.size - 1])
+    Trip {
+      cards: stays,
+      start: end_at(first.previous_port, first, cards.any(other => fits(other, first)), islands),
+      end: end_at(last.next_port, last, cards.any(other => fits(last, other)), islands),
+    }
+  })
 }
 
 // Tries every way of giving each card a next card, or none, and returns the fewest

@@ -36,8 +36,8 @@ test "the trips are the plain version's, whatever order the cards are in" (seed:
   for count in 1..=12 {
     cards = crowd(seed +% u64(count), count)
     trips = chain(cards, islands())
-    expected = model.trips(cards)
-    expect trips.size == expected.size and trips.all(trip => expected.has(trip.cards))
+    expected = model.trips_with_ends(cards, islands())
+    expect trips.size == expected.size and expected.all(trip => trips.has(trip))
     expect chain(cards.reversed(), islands()).all(trip => trips.has(trip))
   }
 }
