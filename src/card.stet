@@ -34,7 +34,12 @@ pub data Card {
 pub Card is Json
 pub Card is Row
 
-pub fn Card.nights(self) -> Int { time.days_between(@arrived, @departed) }
+pub fn Card.nights(self) -> Int {
+  claim result == @departed.day_number() - @arrived.day_number()
+
+  time.days_between(@arrived, @departed)
+}
+
 pub fn Card.visitor_nights(self) -> Int { @party_size * @nights() }
 
 // What stays the same on all of a party's cards.

@@ -1,15 +1,63 @@
 // The routes that visitors take through the islands.
 import json { Json }
-import ./trips { Trip }
+import ./trips { Trip, nights_on }
 
 pub data Circuit { islands: List<Text>, trips: Int = 0, visitors: Int = 0, visitor_nights: Int = 0 }
 pub Circuit is Json
 
+spec fn route_of(trip: Trip) -> [Text] { trip.cards.map(card => card.island) }
+
+// True if `trip` is a complete trip of two or more stays, on `islands` in that order.
+spec fn follows(trip: Trip, islands: [Text]) -> Bool {
+  trip.start == :outside
+    and trip.end == :outside
+    and islands.size >= 2
+    and route_of(trip) == islands
+}
+
+spec fn visitors_on(found: [Trip], islands: [Text]) -> Int {
+  found.sum(trip => if follows(trip, islands) { trip.first().party_size } else { 0 })
+}
+
+// The nights are all of each trip's, whatever period it was found for.
+pub spec fn is_circuit_of(found: [Trip], circuit: Circuit) -> Bool {
+  circuit.trips > 0
+    and circuit.trips == found.count(trip => follows(trip, circuit.islands))
+    and circuit.visitors == visitors_on(found, circuit.islands)
+    and circuit.visitor_nights == found.sum(trip => {
+      if follows(trip, circuit.islands) {
+        trip.first().party_size * nights_on(trip.cards)
+      } else {
+        0
+      }
+    })
+}
+
 // Returns up to `limit` circuits, with the most visitors first. A trip with an open end is left
 // out, since a piece of a long circuit would pass for a short one.
 pub fn most_common(found: [Trip], limit: Size) -> List<Circuit> {
+  claim every circuit in result { is_circuit_of(found, circuit) }
+  claim result.size <= limit and result.all_distinct(circuit => circuit.islands)
+  claim every at in 1..result.size { result[at - 1].visitors >= result[at].visitors }
+
+  // A circuit is left out only to make room for those with as many visitors or more.
+  claim every trip in found {
+    if follows(trip, route_of(trip)) and not result.any(shown => shown.islands == route_of(trip)) {
+      result.size == limit
+        and every shown in result { shown.visitors >= visitors_on(found, route_of(trip)) }
+    }
+  }
+
   var by_route = Map<List<Text>, Circuit>()
-  for trip in found {
+  for done, trip in found {
+    invariant every route, circuit in by_route {
+      circuit.islands == route and is_circuit_of(found[..done], circuit)
+    }
+
+    invariant every route: List<Text> {
+      by_route.has(route) or every earlier in found[..done] { not follows(earlier, route) }
+    }
+
     if not trip.is_complete() or trip.cards.size < 2 { continue }
     islands: List<Text> = trip.cards.map(card => card.island)
     edit circuit = by_route.get_or_insert(islands, Circuit { islands })
@@ -19,7 +67,9 @@ pub fn most_common(found: [Trip], limit: Size) -> List<Circuit> {
   }
 
   var circuits = by_route.values()
-  circuits.sort_by(circuit => (-circuit.visitors, circuit.islands[..]))
+  circuits.sort_by(circuit => circuit.islands[..])
+  circuits.sort_by(circuit => -circuit.visitors)  // It's stable, so ties stay in order of name.
+  prove every _, circuit in by_route { circuits.has(circuit) }
   circuits.truncate(limit)
   circuits
 }

@@ -276,6 +276,28 @@ test "the report tells visitors from arrivals, for any unit" {
   })
 }
 
+test "a circuit that crosses three months is whole in each, while their nights add up" {
+  with_server(() => {
+    (antigua, montserrat) = (add_unit("AG"), add_unit("MS"))
+    _ = submit(antigua, [stay("US>AG>MS", -60, 10, "a"), stay("MS>AG>US", 70, 75, "c")])
+    _ = submit(montserrat, [stay("AG>MS>AG", 10, 70, "b")])
+    months = [
+      ("from=2026-11-01&to=2026-11-30", 140),
+      ("from=2027-01-01&to=2027-01-31", 120),
+      ("from=2027-03-01&to=2027-03-31", 10),
+    ]
+    for (dates, nights) in months {
+      reply = antigua.get("/report?{dates}")
+      expect reply.int_at("visitor_nights") == nights
+      expect reply.json_at("circuits")
+        == `[{"islands":["AG","MS","AG"],"trips":1,"visitors":2,"visitor_nights":270}]`
+    }
+
+    // The party was here all through February, but didn't arrive anywhere in it.
+    expect antigua.get("/report?from=2027-02-01&to=2027-02-28").json_at("circuits") == "[]"
+  })
+}
+
 test "a report that's read during writes adds up" {
   with_server(() => {
     units = [add_unit("AG"), add_unit("MS")]

@@ -25,6 +25,15 @@ test "each trip is counted by how it ends" {
     == TripCounts { complete: 1, with_doubtful_link: 3, with_missing_card: 2 }
 }
 
+test "a circuit shows all of its nights, whichever of its stays the period has" {
+  cards = [stay("US>AG>MS", 1, 3), stay("AG>MS>KN", 3, 7), stay("MS>KN>US", 8, 16)]
+  (on, nights_in_period) = each((1, 4), (3, 8), (8, 16))
+  made = report_on(cards, on, on)
+  expect made.visitor_nights == nights_in_period
+  expect made.circuits
+    == [Circuit { islands: ["AG", "MS", "KN"], trips: 1, visitors: 2, visitor_nights: 28 }]
+}
+
 test "an island's totals are those of its cards that arrived in the period" (seed: u64) {
   cards = crowd(seed, 20)
   counted = cards.filter(card => 2 <= card.arrived.day <= 4)

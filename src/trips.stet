@@ -18,7 +18,7 @@ pub fn Trip.first(self) -> read Card { @cards[0] }
 pub fn Trip.last(self) -> read Card { @cards[@cards.size - 1] }
 pub fn Trip.is_complete(self) -> Bool { @start == :outside and @end == :outside }
 
-spec fn nights_on(cards: [Card]) -> Int { cards.sum(card => card.nights()) }
+pub spec fn nights_on(cards: [Card]) -> Int { cards.sum(card => card.nights()) }
 
 pub fn Trip.nights(self) -> Int {
   claim result == nights_on(@cards)
