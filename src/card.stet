@@ -42,6 +42,16 @@ pub fn Card.nights(self) -> Int {
 
 pub fn Card.visitor_nights(self) -> Int { @party_size * @nights() }
 
+pub spec fn people_on(cards: [Card]) -> Int { cards.sum(card => card.party_size) }
+
+pub spec fn visitor_nights_on(cards: [Card]) -> Int {
+  cards.sum(card => card.party_size * card.nights())
+}
+
+pub spec fn on_island(cards: [Card], island: Str) -> [Card] {
+  cards.filter(card => card.island == island)
+}
+
 // What stays the same on all of a party's cards.
 pub data Cohort { home_country: Text, party_size: Int }
 pub Cohort is Row

@@ -9,7 +9,13 @@ pub data Period { from: Day, to: Day } where from <= to, "needs `from` to be on 
 pub Period is http.Query
 
 // A card counts in the period of its arrival, with all of its nights.
-pub fn Period.has(self, card: Card) -> Bool { @from <= card.arrived <= @to }
+pub fn Period.has(self, card: Card) -> Bool {
+  claim result == (@from.day_number() <= card.arrived.day_number() <= @to.day_number())
+
+  @from <= card.arrived <= @to
+}
+
+pub spec fn Period.own(self, cards: [Card]) -> [Card] { cards.filter(card => @has(card)) }
 
 // Days, by their numbers. Both ends are included.
 pub data Window { first: Int, last: Int }

@@ -1,10 +1,10 @@
 // A period's figures. Arrivals, visitors and visitor nights count people, and not parties.
 import json { Json }
-import ./card { Card, Day }
+import ./card { Card, Day, on_island, people_on, visitor_nights_on }
 import ./circuits { Circuit }
 import ./gateways { Gateway }
 import ./period { Period }
-import ./trips { End, Trip }
+import ./trips { End, Trip, cards_of }
 import ./visitors { Range }
 
 pub data Report {
@@ -25,12 +25,32 @@ pub Report is Json
 // Each trip is in one of these. A trip with both kinds of open end is among the doubtful ones.
 pub data TripCounts { complete: Int, with_doubtful_link: Int, with_missing_card: Int }
 
+spec fn TripCounts.are_those_of(self, found: [Trip]) -> Bool {
+  @complete + @with_doubtful_link + @with_missing_card == found.size
+    and @complete == found.count(trip => trip.start == :outside and trip.end == :outside)
+    and @with_doubtful_link == found.count(trip => trip.start == :doubtful or trip.end == :doubtful)
+}
+
 // What an island's own figures would show.
 pub data IslandTotals { island: Text, cards: Int = 0, arrivals: Int = 0, visitor_nights: Int = 0 }
 
+spec fn IslandTotals.are_those_of(self, cards: [Card]) -> Bool {
+  own = on_island(cards, @island)
+  @cards == own.size and @arrivals == people_on(own) and @visitor_nights == visitor_nights_on(own)
+}
+
 // Each of `found` has an arrival in `period`, and `islands` has every card's island.
 pub fn build(found: [Trip], period: Period, islands: Set<Text>, max_circuits: Size) -> Report {
-  totals = by_island(found, period, islands)
+  spec counted = period.own(cards_of(found))
+  claim result.from == period.from and result.to == period.to
+  claim result.cards == counted.size and result.arrivals == people_on(counted)
+  claim result.visitor_nights == visitor_nights_on(counted)
+  claim result.islands.map(totals => totals.island) == islands.keys().sorted()
+  claim every totals in result.islands { totals.are_those_of(counted) }
+  claim every circuit in result.circuits { circuits.is_circuit_of(found, circuit) }
+  claim result.trips.are_those_of(found)
+
+  totals = by_island(found, period, islands).values()
   Report {
     from: period.from,
     to: period.to,
@@ -46,7 +66,7 @@ pub fn build(found: [Trip], period: Period, islands: Set<Text>, max_circuits: Si
 }
 
 fn count_trips(found: [Trip]) -> TripCounts {
-  claim result.complete + result.with_doubtful_link + result.with_missing_card == found.size
+  claim result.are_those_of(found)
 
   var complete = 0, with_doubtful_link = 0, with_missing_card = 0
   for trip in found {
@@ -60,17 +80,66 @@ fn count_trips(found: [Trip]) -> TripCounts {
   TripCounts { complete, with_doubtful_link, with_missing_card }
 }
 
-fn by_island(found: [Trip], period: Period, islands: Set<Text>) -> List<IslandTotals> {
+// Each island has its own of `cards`, and together they have them all.
+spec fn tallies(totals: Map<Text, IslandTotals>, cards: [Card]) -> Bool {
+  (every code, own in totals { own.island == code and own.are_those_of(cards) })
+    and totals.values().sum(own => own.cards) == cards.size
+    and totals.values().sum(own => own.arrivals) == people_on(cards)
+    and totals.values().sum(own => own.visitor_nights) == visitor_nights_on(cards)
+}
+
+fn by_island(found: [Trip], period: Period, islands: Set<Text>) -> Map<Text, IslandTotals> {
+  claim result.keys() == islands.keys().sorted()
+  claim tallies(result, period.own(cards_of(found)))
+
   var totals = Map.of(islands.keys().sorted(), island => (island, IslandTotals { island }))
-  for trip in found {
-    for card in trip.cards {
+  for done, trip in found {
+    invariant totals.keys() == islands.keys().sorted()
+    invariant tallies(totals, period.own(cards_of(found[..done])))
+
+    for at, card in trip.cards {
+      invariant totals.keys() == islands.keys().sorted()
+      invariant tallies(totals, period.own(cards_of(found[..done])) + period.own(trip.cards[..at]))
+
       if not period.has(card) { continue }
+      spec seen = period.own(cards_of(found[..done])) + period.own(trip.cards[..at])
+      prove period.own(cards_of(found[..done])) + period.own(trip.cards[..at + 1]) == seen + [card]
+      spec before = totals
       edit island = totals.get(card.island) else panic("every card's island is registered")
       island.cards += 1
       island.arrivals += card.party_size
       island.visitor_nights += card.visitor_nights()
+      prove every code, own in totals {
+        own.island == code and own.are_those_of(seen + [card])
+      } by {
+        prove before[code].are_those_of(seen) and before[code].island == code
+        one_more_card(before[code], own, seen, card)
+      }
+
+      prove visitor_nights_on(seen + [card]) == visitor_nights_on(seen) + card.visitor_nights()
+      prove totals.values().sum(own => own.visitor_nights)
+        == before.values().sum(own => own.visitor_nights) + card.visitor_nights()
+      prove tallies(totals, seen + [card])
     }
   }
 
-  totals.values()
+  totals
+}
+
+// ## Lemmas
+
+proof fn one_more_card(before: IslandTotals, after: IslandTotals, seen: [Card], card: Card) {
+  require before.are_those_of(seen) and after.island == before.island
+  require if card.island == before.island {
+    after.cards == before.cards + 1
+      and after.arrivals == before.arrivals + card.party_size
+      and after.visitor_nights == before.visitor_nights + card.party_size * card.nights()
+  } else {
+    after == before
+  }
+
+  claim after.are_those_of(seen + [card])
+
+  prove on_island(seen + [card], before.island)
+    == on_island(seen, before.island) + if card.island == before.island { [card] } else { [] }
 }

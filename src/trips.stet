@@ -20,6 +20,8 @@ pub fn Trip.is_complete(self) -> Bool { @start == :outside and @end == :outside 
 
 pub spec fn nights_on(cards: [Card]) -> Int { cards.sum(card => card.nights()) }
 
+pub spec fn cards_of(trips: [Trip]) -> [Card] { trips.flat_map(trip => trip.cards) }
+
 pub fn Trip.nights(self) -> Int {
   claim result == nights_on(@cards)
 
