@@ -29,13 +29,13 @@ pub data Card {
   home_country: Country,
   previous_port: Place,
   next_port: Place,
-}
+} where arrived <= departed
 
 pub Card is Json
 pub Card is Row
 
 pub fn Card.nights(self) -> Int {
-  claim result == @departed.day_number() - @arrived.day_number()
+  claim result == @departed.day_number() - @arrived.day_number() and result >= 0
 
   time.days_between(@arrived, @departed)
 }

@@ -181,7 +181,8 @@ test "a unit reads, corrects and withdraws its own cards, and nobody else's" {
     expect correct(montserrat, corrected).status() == 404
     expect montserrat.delete("/cards/a").status() == 404
 
-    expect correct(antigua, stay("US>AG>MS", 5, 1, "a")).status() == 400
+    backward = answers_on(a).finish().replace("2027-01-01", "2027-01-06")
+    expect antigua.put("/cards/a", backward).status() == 400
     expect correct(antigua, corrected).status() == 204
     expect antigua.get("/cards/a").body == json.encode(corrected)
     expect antigua.delete("/cards/a").status() == 204

@@ -48,6 +48,8 @@ pub fn build(found: [Trip], period: Period, islands: Set<Text>, max_circuits: Si
   claim result.islands.map(totals => totals.island) == islands.keys().sorted()
   claim every totals in result.islands { totals.are_those_of(counted) }
   claim every circuit in result.circuits { circuits.is_circuit_of(found, circuit) }
+  claim is_permutation(result.gateways.map(gateway => gateway.island), islands.keys())
+  claim every gateway in result.gateways { gateway.is_true_of(found, period) }
   claim result.trips.are_those_of(found)
 
   totals = by_island(found, period, islands).values()
@@ -91,15 +93,26 @@ spec fn tallies(totals: Map<Text, IslandTotals>, cards: [Card]) -> Bool {
 fn by_island(found: [Trip], period: Period, islands: Set<Text>) -> Map<Text, IslandTotals> {
   claim result.keys() == islands.keys().sorted()
   claim tallies(result, period.own(cards_of(found)))
+  claim every trip in found {
+    every card in trip.cards { not period.has(card) or islands.has(card.island) }
+  }
 
   var totals = Map.of(islands.keys().sorted(), island => (island, IslandTotals { island }))
   for done, trip in found {
     invariant totals.keys() == islands.keys().sorted()
     invariant tallies(totals, period.own(cards_of(found[..done])))
+    invariant every code, _ in totals { islands.has(code) }
+    invariant every earlier in found[..done] {
+      every card in earlier.cards { not period.has(card) or islands.has(card.island) }
+    }
 
     for at, card in trip.cards {
       invariant totals.keys() == islands.keys().sorted()
       invariant tallies(totals, period.own(cards_of(found[..done])) + period.own(trip.cards[..at]))
+      invariant every code, _ in totals { islands.has(code) }
+      invariant every earlier in trip.cards[..at] {
+        not period.has(earlier) or islands.has(earlier.island)
+      }
 
       if not period.has(card) { continue }
       spec seen = period.own(cards_of(found[..done])) + period.own(trip.cards[..at])
