@@ -1,4 +1,6 @@
 // Which cards fit together, and which of those fits are certain enough to link.
+part proofs/links
+
 import ./card { Card, Cohort }
 
 // The rule, as a unit would check it by hand. The party may have spent one night at sea.
@@ -18,6 +20,36 @@ pub spec fn are_sole_fits(cards: [Card], earlier: Int, later: Int) -> Bool {
       (other == later or not fits(cards[earlier], cards[other]))
         and (other == earlier or not fits(cards[other], cards[later]))
     }
+}
+
+// The same, of two cards wherever they are in the list.
+pub spec fn is_link(cards: [Card], earlier: Card, later: Card) -> Bool {
+  cards.has(earlier)
+    and cards.has(later)
+    and fits(earlier, later)
+    and cards.count(other => fits(earlier, other)) == 1
+    and cards.count(other => fits(other, later)) == 1
+}
+
+// Cards that each follow another of them by a link, so that none can be the first.
+pub spec data Circle { members: List<Card> }
+
+pub spec fn Circle.is_closed(self, cards: [Card]) -> Bool {
+  every member in @members {
+    any earlier in @members { is_link(cards, earlier, member) }
+  }
+}
+
+pub spec fn Circle.is_around(self, cards: [Card], card: Card) -> Bool {
+  @members.has(card) and @is_closed(cards) and every member in @members {
+    member.arrived.day_number() == card.arrived.day_number()
+      and member.departed.day_number() == card.arrived.day_number()
+  }
+}
+
+// True if `card` is one of some day visits on one date whose links go in a circle.
+pub spec fn is_in_circle(cards: [Card], card: Card) -> Bool {
+  any circle: Circle { circle.is_around(cards, card) }
 }
 
 // All that the cards on both sides of a journey have to agree on, apart from the day.

@@ -1,7 +1,9 @@
 // Follows the links between cards into whole trips.
+part proofs/trips
+
 import json { Json }
 import ./card { Card }
-import ./links { Link, Links, are_sole_fits, fits }
+import ./links { Link, Links, are_sole_fits, fits, is_in_circle, is_link }
 import ./places
 
 // What's known of the time before a trip's first card, or after its last.
@@ -28,6 +30,41 @@ pub fn Trip.nights(self) -> Int {
   @cards.sum(card => card.nights())
 }
 
+spec fn end_for(port: Str, home_country: Str, has_fit: Bool, islands: Set<Text>) -> End {
+  if has_fit { return :doubtful }
+  if islands.has(port) and places.country_of(port) != home_country { :missing } else { :outside }
+}
+
+// True if the trip's ends say what `cards` show of them.
+spec fn Trip.has_ends_from(self, cards: [Card], islands: Set<Text>) -> Bool {
+  (first, last) = (@first(), @last())
+  @start == end_for(
+    first.previous_port,
+    first.home_country,
+    cards.any(other => fits(other, first)),
+    islands,
+  )
+    and @end
+      == end_for(last.next_port, first.home_country, cards.any(other => fits(last, other)), islands)
+}
+
+// True if links join the trip's cards, and none leads on from either end.
+spec fn Trip.is_linked_in(self, cards: [Card]) -> Bool {
+  (every card in @cards { cards.has(card) })
+    and every step in 1..@cards.size { is_link(cards, @cards[step - 1], @cards[step]) }
+}
+
+spec fn Trip.is_whole_in(self, cards: [Card]) -> Bool {
+  (every other in cards {
+    not is_link(cards, other, @first()) and not is_link(cards, @last(), other)
+  }) or (@cards.size == 1 and is_in_circle(cards, @first()))
+}
+
+// What it means to be one of the trips that `cards` make.
+pub spec fn Trip.is_trip_of(self, cards: [Card], islands: Set<Text>) -> Bool {
+  @is_linked_in(cards) and @is_whole_in(cards) and @has_ends_from(cards, islands)
+}
+
 spec fn are_mutual(linked: Links) -> Bool {
   linked.previous.size == linked.next.size and every at in 0..linked.next.size {
     (if linked.next[at] is :sole(later) {
@@ -45,6 +82,21 @@ spec fn is_path(linked: Links, path: [Size]) -> Bool {
     and every step in 1..path.size { linked.next[path[step - 1]] == :sole(path[step]) }
 }
 
+// A path runs as far as the links go, unless it's one card and so is the path before it.
+spec fn is_finished(linked: Links, found: [List<Size>], path: [Size]) -> Bool {
+  if linked.previous[path[0]] is :sole(earlier) {
+    path.size == 1
+      and linked.previous[earlier] is :sole(_)
+      and any other in found { other[0] == earlier }
+  } else {
+    linked.next[path[path.size - 1]] is not :sole(_)
+  }
+}
+
+spec fn runs_through(linked: Links, path: [Size]) -> Bool {
+  linked.previous[path[0]] is not :sole(_) and linked.next[path[path.size - 1]] is not :sole(_)
+}
+
 // Returns each trip's cards, by their positions.
 fn paths(linked: Links) -> List<List<Size>> {
   proved require are_mutual(linked)
@@ -53,6 +105,8 @@ fn paths(linked: Links) -> List<List<Size>> {
   claim every at: Size {
     result.flat_map(path => path).count_of(at) == Int(at < linked.next.size)
   }
+
+  claim every path in result { is_finished(linked, result, path) }
 
   count = linked.next.size
   var found = List<List<Size>>(), is_placed = List.filled(count, false)
@@ -67,6 +121,12 @@ fn paths(linked: Links) -> List<List<Size>> {
       if is_placed[at] {
         if linked.previous[at] is :sole(earlier) { is_placed[earlier] } else { at < start }
       }
+    }
+
+    invariant every path in found { runs_through(linked, path) }
+    invariant every at in 0..start { is_placed[at] or linked.previous[at] is :sole(_) }
+    invariant every at in 0..count {
+      if is_placed[at] and linked.next[at] is :sole(later) { is_placed[later] }
     }
 
     if linked.previous[start] is :sole(_) { continue }
@@ -92,6 +152,12 @@ fn paths(linked: Links) -> List<List<Size>> {
         }
       }
 
+      invariant path[0] == start
+      invariant every at in 0..=start { is_placed[at] or linked.previous[at] is :sole(_) }
+      invariant every at in 0..count {
+        if is_placed[at] and at != last and linked.next[at] is :sole(next) { is_placed[next] }
+      }
+
       path.push(later)
       is_placed[later] = true
       last = later
@@ -106,6 +172,14 @@ fn paths(linked: Links) -> List<List<Size>> {
     invariant every path in found { is_path(linked, path) }
     invariant every at: Size {
       found.flat_map(path => path).count_of(at) == Int(at < count and (at < alone or is_placed[at]))
+    }
+
+    invariant every path in found {
+      runs_through(linked, path) or (path.size == 1 and not is_placed[path[0]])
+    }
+
+    invariant every at in 0..alone {
+      is_placed[at] or any path in found { path[0] == at }
     }
 
     if not is_placed[alone] { found.push([alone]) }
@@ -152,6 +226,9 @@ pub fn chain(cards: [Card], islands: Set<Text>) -> List<Trip> {
     every step in 1..trip.cards.size { may_link(cards, trip.cards[step - 1], trip.cards[step]) }
   }
 
+  // Sole fits do end up in one trip, unless they're day visits that go in a circle.
+  claim every trip in result { trip.is_trip_of(cards, islands) }
+
   // An end is marked as doubtful exactly when some card fits it.
   claim every trip in result {
     (trip.start == :doubtful) == any other in cards { fits(other, trip.first()) }
@@ -182,42 +259,11 @@ pub fn chain(cards: [Card], islands: Set<Text>) -> List<Trip> {
     }
   }
 
+  prove every at in 0..trips.size { trips[at].is_trip_of(cards, islands) } by {
+    prove trips[at].has_ends_from(cards, islands)
+    path_is_linked(cards, linked, found[at], trips[at])
+    path_is_whole(cards, linked, found, found[at], trips[at])
+  }
+
   trips
-}
-
-// ## Lemmas
-
-proof fn cards_follow_paths(trips: [Trip], found: [List<Size>], cards: [Card]) {
-  require trips.size == found.size
-  require every path in found {
-    every at in path { at < cards.size }
-  }
-
-  require every at in 0..trips.size { trips[at].cards == found[at].map(each => cards[each]) }
-
-  claim every at in found.flat_map(path => path) { at < cards.size }
-  claim trips.flat_map(trip => trip.cards) == found.flat_map(path => path).map(at => cards[at])
-
-  if trips.size > 0 {
-    cards_follow_paths(trips[..trips.size - 1], found[..found.size - 1], cards)
-  }
-}
-
-proof fn each_position_once(order: [Int], cards: [Card]) {
-  require every at in order { 0 <= at < cards.size }
-  require every at in 0..cards.size { order.count_of(at) == 1 }
-
-  claim is_permutation(order.map(at => cards[at]), cards)
-
-  prove every at in 0..cards.size { range_list(0, cards.size).count_of(at) == 1 }
-
-  prove is_permutation(order, range_list(0, cards.size))
-
-  prove range_list(0, cards.size).map(at => cards[at]) == cards
-}
-
-proof fn nights_by_trip(trips: [Trip]) {
-  claim trips.sum(trip => nights_on(trip.cards)) == nights_on(trips.flat_map(trip => trip.cards))
-
-  if trips.size > 0 { nights_by_trip(trips[..trips.size - 1]) }
 }

@@ -1,0 +1,116 @@
+// Why the paths through the links are the trips.
+part of trips
+
+spec fn has_sole_fits(linked: Links, cards: [Card]) -> Bool {
+  linked.previous.size == cards.size
+    and linked.next.size == cards.size
+    and are_mutual(linked)
+    and every earlier in 0..cards.size {
+      every later: Size {
+        (linked.next[earlier] == :sole(later)) == are_sole_fits(cards, earlier, later)
+      }
+    }
+}
+
+proof fn path_is_linked(cards: [Card], linked: Links, path: [Size], trip: Trip) {
+  require has_sole_fits(linked, cards) and is_path(linked, path)
+  require trip.cards == path.map(at => cards[at])
+
+  claim trip.is_linked_in(cards)
+
+  prove every step in 1..path.size { is_link(cards, trip.cards[step - 1], trip.cards[step]) } by {
+    links.link_by_position(cards, path[step - 1], path[step])
+  }
+}
+
+proof fn path_is_whole(
+  cards: [Card],
+  linked: Links,
+  found: [List<Size>],
+  path: [Size],
+  trip: Trip,
+) {
+  require has_sole_fits(linked, cards)
+  require every each in found { is_path(linked, each) and is_finished(linked, found, each) }
+  require found.has(path) and trip.cards == path.map(at => cards[at])
+
+  claim trip.is_whole_in(cards)
+
+  if linked.previous[path[0]] is :sole(_) {
+    stranded = found.filter(each => linked.previous[each[0]] is :sole(_))
+    circle = links.Circle { members: stranded.map(each => cards[each[0]]) }
+    prove every each in stranded {
+      any earlier in circle.members { is_link(cards, earlier, cards[each[0]]) }
+    } by {
+      if linked.previous[each[0]] is :sole(at) {
+        links.link_by_position(cards, at, each[0])
+        prove any other in stranded { other[0] == at }
+        prove circle.members.has(cards[at])
+      }
+    }
+
+    prove circle.members.has(trip.first())
+    links.member_is_in_circle(cards, circle, trip.first())
+  } else {
+    prove every other in 0..cards.size {
+      not is_link(cards, cards[other], trip.first())
+        and not is_link(cards, trip.last(), cards[other])
+    } by {
+      links.link_by_position(cards, other, path[0])
+      links.link_by_position(cards, path[path.size - 1], other)
+    }
+  }
+}
+
+proof fn cards_follow_paths(trips: [Trip], found: [List<Size>], cards: [Card]) {
+  require trips.size == found.size
+  require every path in found {
+    every at in path { at < cards.size }
+  }
+
+  require every at in 0..trips.size { trips[at].cards == found[at].map(each => cards[each]) }
+
+  claim every at in found.flat_map(path => path) { at < cards.size }
+  claim trips.flat_map(trip => trip.cards) == found.flat_map(path => path).map(at => cards[at])
+
+  if trips.size > 0 {
+    cards_follow_paths(trips[..trips.size - 1], found[..found.size - 1], cards)
+  }
+}
+
+proof fn each_position_once(order: [Int], cards: [Card]) {
+  require every at in order { 0 <= at < cards.size }
+  require every at in 0..cards.size { order.count_of(at) == 1 }
+
+  claim is_permutation(order.map(at => cards[at]), cards)
+
+  prove every at in 0..cards.size { range_list(0, cards.size).count_of(at) == 1 }
+
+  prove is_permutation(order, range_list(0, cards.size))
+
+  prove range_list(0, cards.size).map(at => cards[at]) == cards
+}
+
+proof fn nights_by_trip(trips: [Trip]) {
+  claim trips.sum(trip => nights_on(trip.cards)) == nights_on(trips.flat_map(trip => trip.cards))
+
+  if trips.size > 0 { nights_by_trip(trips[..trips.size - 1]) }
+}
+
+// Wherever a card is in a trip, the card that it's linked to comes next.
+pub proof fn sole_fits_are_joined(
+  cards: [Card],
+  islands: Set<Text>,
+  trip: Trip,
+  step: Int,
+  later: Card,
+) {
+  require trip.is_trip_of(cards, islands) and 0 <= step < trip.cards.size
+  require is_link(cards, trip.cards[step], later)
+
+  claim trip.cards.get(step + 1) == later or is_in_circle(cards, trip.cards[step])
+
+  if step + 1 < trip.cards.size {
+    links.links_never_branch(cards, trip.cards[step], trip.cards[step + 1], trip.cards[step], later)
+  }
+}
