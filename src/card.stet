@@ -59,3 +59,7 @@ pub Cohort is Row
 pub fn Card.cohort(self) -> Cohort {
   Cohort { home_country: @home_country, party_size: @party_size }
 }
+
+pub spec fn Card.is_in(self, cohort: Cohort) -> Bool {
+  @home_country == cohort.home_country and @party_size == cohort.party_size
+}

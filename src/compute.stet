@@ -3,6 +3,6 @@ import error
 import tasks
 
 // Runs `work` on a helper thread, so that a large report doesn't hold up other requests.
-pub fn aside<R: Copy + Owned>(work: pure fn() -> R allowing tasks.Pauses) -> R {
+pub inline fn aside<R: Copy + Owned>(work: pure fn() -> R allowing tasks.Pauses) -> R {
   cores.compute(work) else fail error.unavailable("the server is too busy, or the time ran out")
 }

@@ -1,8 +1,11 @@
 import ./samples { day, islands, stay }
 
 fn trips_in(period: Period, cards: [Card]) -> List<Trip> {
-  period.whole_trips(islands(), window => cards.filter(card => {
-    card.departed.day_number() >= window.first and card.arrived.day_number() <= window.last
+  cohorts = Set.of(cards.filter(card => period.has(card)).map(card => card.cohort())).keys()
+  period.whole_trips(cohorts, islands(), (cohort, window) => cards.filter(card => {
+    card.cohort() == cohort
+      and card.departed.day_number() >= window.first
+      and card.arrived.day_number() <= window.last
   }))
 }
 
@@ -39,6 +42,10 @@ test "a rival is seen however far it is from the period" {
   }
 }
 
+fn by_cohort(found: [Trip]) -> List<Trip> {
+  found.sorted_by(trip => (trip.first().party_size, trip.first().home_country[..]))
+}
+
 test "the dates asked about don't change any trip" (seed: u64) {
   // Stretching the calendar carries the trips far past the first window.
   cards = samples.crowd(seed, 12).map(card => Card {
@@ -51,6 +58,6 @@ test "the dates asked about don't change any trip" (seed: u64) {
   for number in 1..=6 {
     on = day(number * 31)
     expected = everything.filter(trip => trip.cards.any(card => card.arrived == on))
-    expect trips_in(Period { from: on, to: on }, cards) == expected
+    expect by_cohort(trips_in(Period { from: on, to: on }, cards)) == by_cohort(expected)
   }
 }

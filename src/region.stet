@@ -23,8 +23,8 @@ fn read_islands(edit tx: Tx) -> Set<Text> {
   Set.of(tx.all<Text>("select code from {access.islands()}"))
 }
 
-// Cards of different cohorts never fit, so each cohort is read and chained by itself. A long trip
-// then widens only its own cohort's read.
+// The proofs of `whole_trips` suppose that these two queries return what it asks for, so
+// main.tests compares them with the plain version.
 fn read_trips(edit tx: Tx, period: Period, islands: Set<Text>) -> List<Trip> {
   cards = access.every_card()
   cohorts = tx.all<Cohort>("""
@@ -32,18 +32,13 @@ fn read_trips(edit tx: Tx, period: Period, islands: Set<Text>) -> List<Trip> {
     where arrived between {period.from} and {period.to}
     """)
 
-  var found = List<Trip>()
-  for cohort in cohorts {
-    found.append(period.whole_trips(islands, window => tx.all<Card>("""
-      select * from {cards}
-      where home_country = {cohort.home_country} and party_size = {cohort.party_size}
-        and departed >= date '1970-01-01' + {window.first}::int
-        and arrived between date '1970-01-01' + {window.first - max_nights}::int
-          and date '1970-01-01' + {window.last}::int
-      """)))
-  }
-
-  found
+  period.whole_trips(cohorts, islands, (cohort, window) => tx.all<Card>("""
+    select * from {cards}
+    where home_country = {cohort.home_country} and party_size = {cohort.party_size}
+      and departed >= date '1970-01-01' + {window.first}::int
+      and arrived between date '1970-01-01' + {window.first - max_nights}::int
+        and date '1970-01-01' + {window.last}::int
+    """))
 }
 
 data TripView is Json { start: End, end: End, nights: Int, cards: List<Card> }

@@ -36,7 +36,7 @@ spec fn end_for(port: Str, home_country: Str, has_fit: Bool, islands: Set<Text>)
 }
 
 // True if the trip's ends say what `cards` show of them.
-spec fn Trip.has_ends_from(self, cards: [Card], islands: Set<Text>) -> Bool {
+pub spec fn Trip.has_ends_from(self, cards: [Card], islands: Set<Text>) -> Bool {
   (first, last) = (@first(), @last())
   @start == end_for(
     first.previous_port,
@@ -49,12 +49,12 @@ spec fn Trip.has_ends_from(self, cards: [Card], islands: Set<Text>) -> Bool {
 }
 
 // True if links join the trip's cards, and none leads on from either end.
-spec fn Trip.is_linked_in(self, cards: [Card]) -> Bool {
+pub spec fn Trip.is_linked_in(self, cards: [Card]) -> Bool {
   (every card in @cards { cards.has(card) })
     and every step in 1..@cards.size { is_link(cards, @cards[step - 1], @cards[step]) }
 }
 
-spec fn Trip.is_whole_in(self, cards: [Card]) -> Bool {
+pub spec fn Trip.is_whole_in(self, cards: [Card]) -> Bool {
   (every other in cards {
     not is_link(cards, other, @first()) and not is_link(cards, @last(), other)
   }) or (@cards.size == 1 and is_in_circle(cards, @first()))

@@ -114,3 +114,29 @@ pub proof fn sole_fits_are_joined(
     links.links_never_branch(cards, trip.cards[step], trip.cards[step + 1], trip.cards[step], later)
   }
 }
+
+pub proof fn stays_are_in_order(cards: [Card], trip: Trip, step: Int) {
+  require trip.is_linked_in(cards) and 0 <= step < trip.cards.size
+
+  claim trip.first().arrived.day_number() <= trip.cards[step].arrived.day_number()
+  claim trip.cards[step].arrived.day_number() <= trip.last().arrived.day_number()
+  claim trip.cards[step].departed.day_number() <= trip.last().departed.day_number()
+
+  prove every card in trip.cards { card.arrived.day_number() <= card.departed.day_number() } by {
+    links.stay_is_forward(card)
+  }
+
+  steps_go_forward(trip.cards, 0, step)
+  steps_go_forward(trip.cards, step, trip.cards.size - 1)
+}
+
+proof fn steps_go_forward(stays: [Card], from: Int, to: Int) {
+  require 0 <= from <= to < stays.size
+  require every card in stays { card.arrived.day_number() <= card.departed.day_number() }
+  require every step in 1..stays.size { fits(stays[step - 1], stays[step]) }
+
+  claim stays[from].arrived.day_number() <= stays[to].arrived.day_number()
+  claim stays[from].departed.day_number() <= stays[to].departed.day_number()
+
+  if from < to { steps_go_forward(stays, from, to - 1) }
+}
