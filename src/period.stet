@@ -27,6 +27,36 @@ pub spec fn Period.has_trips(self, found: [Trip], cards: [Card], islands: Set<Te
   }) and is_permutation(@own(cards_of(found)), @own(cards))
 }
 
+// A trip that's found for one period is found for any other in which it has an arrival, whatever
+// order the cards are in.
+pub proof fn dates_and_order_are_ignored(
+  period: Period,
+  found: [Trip],
+  cards: [Card],
+  other: Period,
+  others: [Trip],
+  shuffled: [Card],
+  islands: Set<Text>,
+  trip: Trip,
+  step: Int,
+) {
+  require period.has_trips(found, cards, islands) and other.has_trips(others, shuffled, islands)
+  require is_permutation(cards, shuffled)
+  require found.has(trip) and 0 <= step < trip.cards.size and other.has(trip.cards[step])
+
+  claim others.has(trip)
+
+  card = trip.cards[step]
+  trips.order_is_ignored(cards, shuffled, islands, trip)
+  permutation_has_same_items(other.own(cards_of(others)), other.own(shuffled))
+  prove other.own(shuffled).has(card)
+  prove cards_of(others).has(card)
+  prove any each in others { each.cards.has(card) }
+  if others.first_where(each => each.cards.has(card)) is some(same) {
+    trips.a_card_has_one_trip(shuffled, islands, trip, same, step, same.cards.find(card) else 0)
+  }
+}
+
 // Chains `cards`, and keeps the trips that have an arrival in the period.
 pub fn Period.trips_among(self, cards: [Card], islands: Set<Text>) -> List<Trip> {
   claim @has_trips(result, cards, islands)

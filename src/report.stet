@@ -39,21 +39,29 @@ spec fn IslandTotals.are_those_of(self, cards: [Card]) -> Bool {
   @cards == own.size and @arrivals == people_on(own) and @visitor_nights == visitor_nights_on(own)
 }
 
+spec fn Report.has_totals_of(self, cards: [Card]) -> Bool {
+  @cards == cards.size
+    and @arrivals == people_on(cards)
+    and @visitor_nights == visitor_nights_on(cards)
+    and every totals in @islands { totals.are_those_of(cards) }
+}
+
 // Each of `found` has an arrival in `period`, and `islands` has every card's island.
 pub fn build(found: [Trip], period: Period, islands: Set<Text>, max_circuits: Size) -> Report {
-  spec counted = period.own(cards_of(found))
   claim result.from == period.from and result.to == period.to
-  claim result.cards == counted.size and result.arrivals == people_on(counted)
-  claim result.visitor_nights == visitor_nights_on(counted)
   claim result.islands.map(totals => totals.island) == islands.keys().sorted()
-  claim every totals in result.islands { totals.are_those_of(counted) }
+  claim every all_cards: List<Card> {
+    if period.has_trips(found, all_cards, islands) { result.has_totals_of(period.own(all_cards)) }
+  }
+
+  claim result.has_totals_of(period.own(cards_of(found)))
   claim every circuit in result.circuits { circuits.is_circuit_of(found, circuit) }
   claim is_permutation(result.gateways.map(gateway => gateway.island), islands.keys())
   claim every gateway in result.gateways { gateway.is_true_of(found, period) }
   claim result.trips.are_those_of(found)
 
   totals = by_island(found, period, islands).values()
-  Report {
+  made = Report {
     from: period.from,
     to: period.to,
     cards: totals.sum(island => island.cards),
@@ -65,6 +73,14 @@ pub fn build(found: [Trip], period: Period, islands: Set<Text>, max_circuits: Si
     circuits: circuits.most_common(found, max_circuits),
     gateways: gateways.rank(found, period, islands),
   }
+
+  prove every all_cards: List<Card> {
+    if period.has_trips(found, all_cards, islands) { made.has_totals_of(period.own(all_cards)) }
+  } by {
+    totals_ignore_order(made, period.own(cards_of(found)), period.own(all_cards))
+  }
+
+  made
 }
 
 fn count_trips(found: [Trip]) -> TripCounts {
@@ -155,4 +171,14 @@ proof fn one_more_card(before: IslandTotals, after: IslandTotals, seen: [Card], 
 
   prove on_island(seen + [card], before.island)
     == on_island(seen, before.island) + if card.island == before.island { [card] } else { [] }
+}
+
+proof fn totals_ignore_order(made: Report, cards: [Card], shuffled: [Card]) {
+  require made.has_totals_of(cards) and is_permutation(cards, shuffled)
+
+  claim made.has_totals_of(shuffled)
+
+  prove every totals in made.islands { totals.are_those_of(shuffled) } by {
+    permutation_filter(cards, shuffled, card => card.island == totals.island)
+  }
 }

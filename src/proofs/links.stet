@@ -19,6 +19,14 @@ pub proof fn link_by_position(cards: [Card], earlier: Int, later: Int) {
   }
 }
 
+pub proof fn link_ignores_order(cards: [Card], shuffled: [Card], earlier: Card, later: Card) {
+  require is_permutation(cards, shuffled)
+
+  claim is_link(cards, earlier, later) == is_link(shuffled, earlier, later)
+
+  permutation_has_same_items(cards, shuffled)
+}
+
 // A card has at most one link on each side.
 pub proof fn links_never_branch(cards: [Card], a: Card, b: Card, c: Card, d: Card) {
   require is_link(cards, a, b) and is_link(cards, c, d)

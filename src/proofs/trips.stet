@@ -140,3 +140,132 @@ proof fn steps_go_forward(stays: [Card], from: Int, to: Int) {
 
   if from < to { steps_go_forward(stays, from, to - 1) }
 }
+
+// ## The trips depend only on the cards
+
+pub proof fn order_is_ignored(cards: [Card], shuffled: [Card], islands: Set<Text>, trip: Trip) {
+  require is_permutation(cards, shuffled) and trip.is_trip_of(cards, islands)
+
+  claim trip.is_trip_of(shuffled, islands)
+
+  permutation_has_same_items(cards, shuffled)
+  prove every earlier: Card {
+    every later: Card {
+      is_link(cards, earlier, later) == is_link(shuffled, earlier, later)
+    }
+  } by {
+    links.link_ignores_order(cards, shuffled, earlier, later)
+  }
+
+  prove every circle: links.Circle {
+    if circle.is_around(cards, trip.first()) { circle.is_around(shuffled, trip.first()) }
+  }
+
+  prove trip.is_linked_in(shuffled)
+  prove trip.is_whole_in(shuffled)
+  prove trip.has_ends_from(shuffled, islands)
+}
+
+// So `is_trip_of` leaves no choice: two trips that share a card are the same trip.
+pub proof fn a_card_has_one_trip(
+  cards: [Card],
+  islands: Set<Text>,
+  a: Trip,
+  b: Trip,
+  i: Int,
+  j: Int,
+) {
+  require a.is_trip_of(cards, islands) and b.is_trip_of(cards, islands)
+  require 0 <= i < a.cards.size and 0 <= j < b.cards.size and a.cards[i] == b.cards[j]
+
+  claim a == b
+
+  if is_in_circle(cards, a.cards[i]) {
+    circle_stands_alone(cards, a, i)
+    circle_stands_alone(cards, b, j)
+    prove a.cards == b.cards
+  } else {
+    prove runs_out(cards, a) and runs_out(cards, b)
+    same_first_card(cards, a, b, i, j)
+    prove every step in 0..min(a.cards.size, b.cards.size) { a.cards[step] == b.cards[step] } by {
+      same_card_at(cards, a, b, step)
+    }
+
+    prove a.cards.size == b.cards.size by {
+      if a.cards.size < b.cards.size { prove is_link(cards, a.last(), b.cards[a.cards.size]) }
+      if b.cards.size < a.cards.size { prove is_link(cards, b.last(), a.cards[b.cards.size]) }
+    }
+
+    prove a.cards == b.cards
+  }
+}
+
+spec fn runs_out(cards: [Card], trip: Trip) -> Bool {
+  trip.is_linked_in(cards) and every other in cards {
+    not is_link(cards, other, trip.first()) and not is_link(cards, trip.last(), other)
+  }
+}
+
+proof fn circle_stands_alone(cards: [Card], trip: Trip, step: Int) {
+  require trip.is_linked_in(cards) and trip.is_whole_in(cards) and 0 <= step < trip.cards.size
+
+  claim if is_in_circle(cards, trip.cards[step]) { trip.cards.size == 1 }
+
+  if runs_out(cards, trip) {
+    prove every circle: links.Circle { not circle.is_around(cards, trip.cards[step]) } by {
+      if circle.is_closed(cards) { never_enters_circle(cards, trip, circle, step) }
+    }
+  }
+}
+
+proof fn never_enters_circle(cards: [Card], trip: Trip, circle: links.Circle, step: Int) {
+  require runs_out(cards, trip) and circle.is_closed(cards) and 0 <= step < trip.cards.size
+
+  claim not circle.members.has(trip.cards[step])
+
+  if step > 0 {
+    never_enters_circle(cards, trip, circle, step - 1)
+    if circle.members.first_where(member => is_link(cards, member, trip.cards[step]))
+        is some(earlier) {
+      links.links_never_branch(
+        cards,
+        earlier,
+        trip.cards[step],
+        trip.cards[step - 1],
+        trip.cards[step],
+      )
+    }
+  }
+}
+
+proof fn same_first_card(cards: [Card], a: Trip, b: Trip, i: Int, j: Int) {
+  require runs_out(cards, a) and runs_out(cards, b)
+  require 0 <= i < a.cards.size and 0 <= j < b.cards.size and a.cards[i] == b.cards[j]
+
+  claim a.first() == b.first()
+
+  if i > 0 { prove is_link(cards, a.cards[i - 1], a.cards[i]) }
+  if j > 0 { prove is_link(cards, b.cards[j - 1], b.cards[j]) }
+  if i > 0 and j > 0 {
+    links.links_never_branch(cards, a.cards[i - 1], a.cards[i], b.cards[j - 1], b.cards[j])
+    same_first_card(cards, a, b, i - 1, j - 1)
+  }
+}
+
+proof fn same_card_at(cards: [Card], a: Trip, b: Trip, step: Int) {
+  require a.is_linked_in(cards) and b.is_linked_in(cards) and a.first() == b.first()
+  require 0 <= step < a.cards.size and step < b.cards.size
+
+  claim a.cards[step] == b.cards[step]
+
+  if step > 0 {
+    same_card_at(cards, a, b, step - 1)
+    links.links_never_branch(
+      cards,
+      a.cards[step - 1],
+      a.cards[step],
+      b.cards[step - 1],
+      b.cards[step],
+    )
+  }
+}
