@@ -1,4 +1,6 @@
 // How many different people are behind a period's arrivals.
+part proofs/pairs
+
 import json { Json }
 import ./card { Cohort }
 import ./links { Leg }
@@ -46,10 +48,20 @@ pub fn count(found: [Trip], period: Period) -> Range {
 // are sorted. Giving each the earliest arrival that it can have leaves the most for the rest.
 fn most_pairs(departures: [Int], arrivals: [Int]) -> Int {
   claim 0 <= result <= min(departures.size, arrivals.size)
+  claim result == greedy_pairs(departures, arrivals)
 
   var pairs = 0, next = 0
-  for day in departures {
-    while next < arrivals.size and arrivals[next] < day { next += 1 }
+  for done, day in departures {
+    invariant 0 <= next <= arrivals.size
+    invariant pairs + greedy_pairs(departures[done..], arrivals[next..])
+      == greedy_pairs(departures, arrivals)
+
+    while next < arrivals.size and arrivals[next] < day {
+      invariant pairs + greedy_pairs(departures[done..], arrivals[next..])
+        == greedy_pairs(departures, arrivals)
+
+      next += 1
+    }
 
     if next < arrivals.size and arrivals[next] <= day + 1 {
       pairs += 1
