@@ -51,10 +51,13 @@ pub fn build(found: [Trip], period: Period, islands: Set<Text>, max_circuits: Si
   claim result.from == period.from and result.to == period.to
   claim result.islands.map(totals => totals.island) == islands.keys().sorted()
   claim every all_cards: List<Card> {
-    if period.has_trips(found, all_cards, islands) { result.has_totals_of(period.own(all_cards)) }
+    if period.has_trips(found, all_cards, islands) {
+      result.has_totals_of(period.own(all_cards)) and result.visitors.covers(found)
+    }
   }
 
   claim result.has_totals_of(period.own(cards_of(found)))
+  claim result.visitors.is_sensible_for(found)
   claim every circuit in result.circuits { circuits.is_circuit_of(found, circuit) }
   claim is_permutation(result.gateways.map(gateway => gateway.island), islands.keys())
   claim every gateway in result.gateways { gateway.is_true_of(found, period) }
@@ -78,6 +81,12 @@ pub fn build(found: [Trip], period: Period, islands: Set<Text>, max_circuits: Si
     if period.has_trips(found, all_cards, islands) { made.has_totals_of(period.own(all_cards)) }
   } by {
     totals_ignore_order(made, period.own(cards_of(found)), period.own(all_cards))
+  }
+
+  prove every all_cards: List<Card> {
+    if period.has_trips(found, all_cards, islands) { made.visitors.covers(found) }
+  } by {
+    visitors.trips_are_well_marked(found, period, all_cards, islands)
   }
 
   made

@@ -1,47 +1,120 @@
 // How many different people are behind a period's arrivals.
-part proofs/pairs
+part proofs/pairs, proofs/visitors
 
 import json { Json }
-import ./card { Cohort }
-import ./links { Leg }
+import ./card { Card, Cohort }
+import ./links { Leg, fits }
 import ./period { Period }
 import ./trips { Trip }
 
 pub data Range { low: Int, high: Int }
 pub Range is Json
 
+// One way of settling the doubtful links. It lists the trips that each party made, in order.
+pub spec data Settling { parties: List<List<Trip>> }
+
+pub spec fn Settling.settles(self, found: [Trip]) -> Bool {
+  is_permutation(@parties.flat_map(party => party), found)
+    and every party in @parties { could_be_one_party(party) }
+}
+
+spec fn could_be_one_party(party: [Trip]) -> Bool {
+  party.size > 0
+    and every step in 1..party.size { fits(party[step - 1].last(), party[step].first()) }
+}
+
+pub spec fn Settling.people(self) -> Int {
+  @parties.sum(party => if party.size > 0 { party[0].first().party_size } else { 0 })
+}
+
+// True if the range has the number of people that each way of settling gives.
+pub spec fn Range.covers(self, found: [Trip]) -> Bool {
+  every way: Settling {
+    if way.settles(found) { @low <= way.people() <= @high }
+  }
+}
+
+// It counts nobody only if nobody came, and is one number if no link is in doubt.
+pub spec fn Range.is_sensible_for(self, found: [Trip]) -> Bool {
+  @high == found.sum(trip => trip.first().party_size)
+    and 0 <= @low <= @high
+    and (@low == 0) == found.is_empty()
+    and (@low == @high or any trip in found { trip.end == :doubtful })
+}
+
 // Each of `found` has an arrival in `period`. The high end takes every trip for a different party.
 // The low end joins as many trips at their doubtful links as can be joined at once.
 pub fn count(found: [Trip], period: Period) -> Range {
-  claim result.high == found.sum(trip => trip.first().party_size)
+  claim result.is_sensible_for(found)
+  claim if are_well_marked(found, period) { result.covers(found) }
 
-  var parties = Map<Cohort, Int>()
-  var departures = Map<Leg, List<Int>>(), arrivals = Map<Leg, List<Int>>()
-  for trip in found {
-    parties.increment(trip.first().cohort())
+  tally = tally_of(found, period)
+  range = Range { low: tally.fewest_people(), high: found.sum(trip => trip.first().party_size) }
+  proof low_is_in_bounds(tally, found, period)
+  prove every way: Settling {
+    if are_well_marked(found, period) and way.settles(found) {
+      range.low <= way.people() <= range.high
+    }
+  } by {
+    range_has_settling(tally, found, period, way)
+  }
+
+  range
+}
+
+// Each cohort's number of trips, and the days of the doubtful ends on each leg.
+data Tally {
+  trips: Map<Cohort, Int> = Map(),
+  departures: Map<Leg, List<Int>> = Map(),
+  arrivals: Map<Leg, List<Int>> = Map(),
+}
+
+fn tally_of(found: [Trip], period: Period) -> Tally {
+  claim result.is_of(found, period)
+
+  var tally = Tally {}
+  for done, trip in found {
+    invariant are_counted(tally.trips, found[..done])
+    invariant are_departures_of(tally.departures, found[..done], period)
+    invariant are_arrivals_of(tally.arrivals, found[..done], period)
+
+    tally.trips.increment(trip.first().cohort())
 
     // A link to a card outside the period can't join two of the period's arrivals.
     if trip.end == :doubtful and period.has(trip.last()) {
       crossing = links.departure(trip.last())
-      departures.get_or_insert(crossing.leg, []).push(crossing.day)
+      tally.departures.get_or_insert(crossing.leg, []).push(crossing.day)
     }
 
     if trip.start == :doubtful and period.has(trip.first()) {
       crossing = links.arrival(trip.first())
-      arrivals.get_or_insert(crossing.leg, []).push(crossing.day)
+      tally.arrivals.get_or_insert(crossing.leg, []).push(crossing.day)
     }
   }
 
-  for leg, days_left in departures {
-    days_arrived = arrivals.get(leg) else continue
-    parties[leg.cohort] -= most_pairs(days_left.sorted(), days_arrived.sorted())
+  tally
+}
+
+fn Tally.fewest_people(self) -> Int {
+  claim result == @low_end()
+
+  var joins = Map<Cohort, Int>()
+  legs = @departures.keys()
+  for done, leg in legs {
+    invariant every cohort: Cohort {
+      (joins.get(cohort) else 0) == @most_joins(legs[..done], cohort)
+    }
+
+    days_arrived = @arrivals.get(leg) else continue
+    joins.get_or_insert(leg.cohort, 0) += most_pairs(
+      @departures[leg].sorted(),
+      days_arrived.sorted(),
+    )
   }
 
   // Day visits on one date can pair off in a circle, but somebody made them.
-  var low = 0
-  for cohort, fewest in parties { low += cohort.party_size * max(fewest, 1) }
-
-  Range { low, high: found.sum(trip => trip.first().party_size) }
+  @trips.keys()
+    .sum(cohort => cohort.party_size * max(@trips[cohort] - (joins.get(cohort) else 0), 1))
 }
 
 // How many departures can each have an arrival of their own, on that day or the next. Both lists
