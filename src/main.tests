@@ -191,6 +191,69 @@ test "a unit reads, corrects and withdraws its own cards, and nobody else's" {
   })
 }
 
+test "a change to a card leaves another island's with that serial, and a withdrawal frees it" {
+  with_server(() => {
+    (antigua, montserrat) = (add_unit("AG"), add_unit("MS"))
+    (theirs, again) = (stay("AG>MS>US", 5, 9), stay("US>AG>KN", 2, 3))
+    _ = submit(antigua, [stay("US>AG>MS", 1, 5)])
+    _ = submit(montserrat, [theirs])
+    expect correct(antigua, stay("US>AG>BB", 1, 2)).status() == 204
+    expect antigua.delete("/cards/1").status() == 204
+    expect submit(antigua, [again]).int_at("added") == 1
+    expect antigua.get("/cards/1").body == json.encode(again)
+    expect montserrat.get("/cards/1").body == json.encode(theirs)
+  })
+}
+
+test "a card at each limit is taken, and one just past it is refused" {
+  with_server(() => {
+    antigua = add_unit("AG")
+    serial = "x".repeat(64)
+    card = Card { ..stay("US>AG>US", 1, 1, serial), party_size: 10_000 }
+    good = batch_of([card]).replace("2027-01-01", "1900-01-01")
+    for (right, wrong) in [
+      (serial, "{serial}x"),
+      (serial, ""),
+      ("10000", "10001"),
+      ("1900-01-01", "1899-12-31"),
+    ] {
+      expect antigua.post("/cards", good.replace(right, wrong)).status() == 400
+    }
+
+    expect antigua.post("/cards", good).int_at("added") == 1
+    expect antigua.get("/report?from=1900-01-01&to=1900-01-01").int_at("arrivals") == 10_000
+  })
+}
+
+test "a repeat, a correction and a withdrawal at once act as if they took turns" {
+  set_time_limit(5m)
+  with_server(() => {
+    antigua = add_unit("AG")
+    (card, corrected) = (stay("US>AG>MS", 1, 5), stay("US>AG>MS", 1, 6))
+    _ = submit(antigua, [card])
+    replies = simulate(only: [], () => tasks.map_index(3, at => match at {
+      0 => submit(antigua, [card])
+      1 => correct(antigua, corrected)
+      else => antigua.delete("/cards/1")
+    }))
+
+    expect replies[2].status() == 204
+    repeat = if replies[0].status() == 200 {
+      "added {replies[0].int_at("added")}"
+    } else {
+      "{replies[0].status()}"
+    }
+
+    left = json.parse(antigua.get("/cards").body).at("items").decode<List<Card>>()
+    expect match (repeat[..], replies[1].status()) {
+      ("added 0", 204 | 404) | ("409", 204) => left.is_empty()
+      ("added 1", 404) => left == [card]
+      ("added 1", 204) => left == [card] or left == [corrected]
+      else => false
+    }
+  })
+}
+
 // ## Trips
 
 const january: Str = "from=2027-01-01&to=2027-01-31"
