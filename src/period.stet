@@ -48,7 +48,6 @@ pub proof fn dates_and_order_are_ignored(
 
   card = trip.cards[step]
   trips.order_is_ignored(cards, shuffled, islands, trip)
-  permutation_has_same_items(other.own(cards_of(others)), other.own(shuffled))
   prove other.own(shuffled).has(card)
   prove cards_of(others).has(card)
   prove any each in others { each.cards.has(card) }
@@ -174,9 +173,6 @@ fn Period.trips_of_cohort<E>(
 
     found = compute.aside(() => @trips_among(cards, islands))
     prove @has_trips(found, cards, islands)
-    prove every all_cards: List<Card> {
-      if were_fetched_from(all_cards) { window.shows(cohort, cards, all_cards) }
-    }
 
     prove every all_cards: List<Card> {
       if were_fetched_from(all_cards) and (every trip in found { window.decides(trip) }) {

@@ -125,7 +125,7 @@ fn most_pairs(departures: [Int], arrivals: [Int]) -> Int {
 
   var pairs = 0, next = 0
   for done, day in departures {
-    invariant 0 <= next <= arrivals.size
+    // The pairs so far, and those that the remaining days will make, are all of them.
     invariant pairs + greedy_pairs(departures[done..], arrivals[next..])
       == greedy_pairs(departures, arrivals)
 

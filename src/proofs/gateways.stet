@@ -149,9 +149,4 @@ proof fn elsewhere_is_off(
   claim elsewhere(nights, entry, gateway, codes) == nights_off(cards, gateway)
 
   islands_add_up(cards, codes, gateway)
-  sum_same(
-    codes,
-    code => if code != gateway { lookup(nights, entry, code) } else { 0 },
-    code => if code != gateway { visitor_nights_on(on_island(cards, code)) } else { 0 },
-  )
 }

@@ -23,8 +23,6 @@ pub proof fn link_ignores_order(cards: [Card], shuffled: [Card], earlier: Card, 
   require is_permutation(cards, shuffled)
 
   claim is_link(cards, earlier, later) == is_link(shuffled, earlier, later)
-
-  permutation_has_same_items(cards, shuffled)
 }
 
 // A card has at most one link on each side.
@@ -77,8 +75,6 @@ proof fn circle_takes_no_time(cards: [Card], circle: Circle, earlier: Card) {
 
   prove every member in circle.members {
     member.arrived.day_number() <= member.departed.day_number()
-  } by {
-    stay_is_forward(member)
   }
 
   prove so_far.is_closed(cards)

@@ -38,24 +38,16 @@ pub proof fn no_pairing_has_more(left: [Int], came: [Int], departures: [Int], ar
 
   if left.size == 0 { return }
   none_is_earlier(left, departures)
-  none_is_earlier(came, arrivals)
   (first_departure, first_arrival) = (departures[0], arrivals[0])
   if first_arrival < first_departure {
-    first_is_unused(came, arrivals)
     no_pairing_has_more(left, came, departures, arrivals[1..])
   } else if first_arrival > first_departure + 1 {
-    first_is_unused(left, departures)
     no_pairing_has_more(left, came, departures[1..], arrivals)
   } else {
     // The pairs that use those two days trade arrivals, so that only one pair has to go.
     i = left.find(first_departure) else came.find(first_arrival) else 0
     j = came.find(first_arrival) else i
     traded = came.swapped(i, j)
-    prove are_paired(left, traded)
-    prove are_drawn_from(traded, arrivals) by { permutation_swapped(came, i, j) }
-    first_is_used_up(left, departures, i)
-    first_is_used_up(traded, arrivals, i)
-    prove are_paired(left.without(i), traded.without(i))
     no_pairing_has_more(left.without(i), traded.without(i), departures[1..], arrivals[1..])
   }
 }
@@ -64,24 +56,4 @@ proof fn none_is_earlier(some_days: [Int], all: [Int]) {
   require is_rising(all) and are_drawn_from(some_days, all) and some_days.size > 0
 
   claim all.size > 0 and every day in some_days { all[0] <= day }
-
-  prove every day in some_days { all.has(day) } by {
-    count_of_positive(some_days, day)
-    count_of_positive(all, day)
-  }
-
-  prove all.has(some_days[0])
-}
-
-proof fn first_is_unused(some_days: [Int], all: [Int]) {
-  require are_drawn_from(some_days, all) and all.size > 0 and not some_days.has(all[0])
-
-  claim are_drawn_from(some_days, all[1..])
-}
-
-proof fn first_is_used_up(some_days: [Int], all: [Int], at: Int) {
-  require are_drawn_from(some_days, all) and all.size > 0 and 0 <= at < some_days.size
-  require some_days[at] == all[0] or not some_days.has(all[0])
-
-  claim are_drawn_from(some_days.without(at), all[1..])
 }

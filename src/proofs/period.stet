@@ -111,8 +111,6 @@ proof fn window_shows_its_own(cohort: Cohort, window: Window, seen: [Card], card
   claim every card in cards {
     if window.has(cohort, card) { seen.has(card) }
   }
-
-  permutation_has_same_items(seen, cards.filter(card => window.has(cohort, card)))
 }
 
 // Only the cards of one cohort, on a few days, can take part in a card's links.
@@ -130,19 +128,14 @@ proof fn link_is_unchanged(
   claim is_link(seen, earlier, later) == is_link(cards, earlier, later)
 
   if fits(earlier, later) {
-    links.stay_is_forward(earlier)
-    links.stay_is_forward(later)
     window_shows_its_own(cohort, window, seen, cards)
     prove window.has(cohort, earlier) and window.has(cohort, later)
     prove every other in cards {
       if fits(earlier, other) or fits(other, later) { window.has(cohort, other) }
-    } by {
-      links.stay_is_forward(other)
     }
 
     shown = cards.filter(card => window.has(cohort, card))
     prove shown.count(other => fits(earlier, other)) == cards.count(other => fits(earlier, other))
-    prove shown.count(other => fits(other, later)) == cards.count(other => fits(other, later))
     prove shown.count(other => fits(earlier, other)) == seen.count(other => fits(earlier, other))
     prove shown.count(other => fits(other, later)) == seen.count(other => fits(other, later))
   }
@@ -160,7 +153,6 @@ proof fn circle_is_unchanged(
   claim if is_in_circle(seen, card) { is_in_circle(cards, card) }
 
   window_shows_its_own(cohort, window, seen, cards)
-  links.stay_is_forward(card)
   prove every circle: Circle {
     if circle.is_around(seen, card) { circle.is_around(cards, card) }
   } by {

@@ -18,9 +18,7 @@ proof fn path_is_linked(cards: [Card], linked: Links, path: [Size], trip: Trip) 
 
   claim trip.is_linked_in(cards)
 
-  prove every step in 1..path.size { is_link(cards, trip.cards[step - 1], trip.cards[step]) } by {
-    links.link_by_position(cards, path[step - 1], path[step])
-  }
+  prove every step in 1..path.size { is_link(cards, trip.cards[step - 1], trip.cards[step]) }
 }
 
 proof fn path_is_whole(
@@ -122,10 +120,6 @@ pub proof fn stays_are_in_order(cards: [Card], trip: Trip, step: Int) {
   claim trip.cards[step].arrived.day_number() <= trip.last().arrived.day_number()
   claim trip.cards[step].departed.day_number() <= trip.last().departed.day_number()
 
-  prove every card in trip.cards { card.arrived.day_number() <= card.departed.day_number() } by {
-    links.stay_is_forward(card)
-  }
-
   steps_go_forward(trip.cards, 0, step)
   steps_go_forward(trip.cards, step, trip.cards.size - 1)
 }
@@ -183,9 +177,7 @@ pub proof fn a_card_has_one_trip(
   if is_in_circle(cards, a.cards[i]) {
     circle_stands_alone(cards, a, i)
     circle_stands_alone(cards, b, j)
-    prove a.cards == b.cards
   } else {
-    prove runs_out(cards, a) and runs_out(cards, b)
     same_first_card(cards, a, b, i, j)
     prove every step in 0..min(a.cards.size, b.cards.size) { a.cards[step] == b.cards[step] } by {
       same_card_at(cards, a, b, step)
@@ -195,8 +187,6 @@ pub proof fn a_card_has_one_trip(
       if a.cards.size < b.cards.size { prove is_link(cards, a.last(), b.cards[a.cards.size]) }
       if b.cards.size < a.cards.size { prove is_link(cards, b.last(), a.cards[b.cards.size]) }
     }
-
-    prove a.cards == b.cards
   }
 }
 

@@ -100,9 +100,6 @@ proof fn cohorts_add_up(cohorts: [Cohort], found: [Trip]) {
   if found.last() is some(trip) {
     rest = found[..found.size - 1]
     cohorts_add_up(cohorts, rest)
-    prove every cohort in cohorts {
-      trips_in(found, cohort) == trips_in(rest, cohort) + Int(trip.first().is_in(cohort))
-    }
 
     sum_differs_at(
       cohorts,
@@ -123,11 +120,6 @@ proof fn low_is_at_most(tally: Tally, firsts: [Trip]) {
   claim tally.low_end() <= people_in(firsts)
 
   cohorts_add_up(tally.trips.keys(), firsts)
-  sum_le(
-    tally.trips.keys(),
-    cohort => cohort.party_size * tally.fewest_parties(cohort),
-    cohort => cohort.party_size * trips_in(firsts, cohort),
-  )
 }
 
 proof fn low_is_in_bounds(tally: Tally, found: [Trip], period: Period) {
@@ -138,9 +130,6 @@ proof fn low_is_in_bounds(tally: Tally, found: [Trip], period: Period) {
 
   cohorts = tally.trips.keys()
   low_is_at_most(tally, found)
-  prove every cohort in cohorts { cohort.party_size * tally.fewest_parties(cohort) >= 1 }
-  prove tally.low_end() >= cohorts.size
-  if found.size > 0 { prove tally.trips.has(found[0].first().cohort()) }
   if every trip in found { trip.end != :doubtful } {
     prove every leg in tally.departures.keys() { tally.pairs_on(leg) == 0 } by {
       prove days_left(found, leg, period).size == 0
@@ -148,11 +137,6 @@ proof fn low_is_in_bounds(tally: Tally, found: [Trip], period: Period) {
 
     prove every cohort in cohorts { tally.fewest_parties(cohort) == trips_in(found, cohort) }
     cohorts_add_up(cohorts, found)
-    sum_same(
-      cohorts,
-      cohort => cohort.party_size * tally.fewest_parties(cohort),
-      cohort => cohort.party_size * trips_in(found, cohort),
-    )
   }
 }
 
@@ -214,10 +198,6 @@ proof fn parties_make_joins(parties: [List<Trip>], period: Period) {
   if parties.last() is some(party) {
     rest = parties[..parties.size - 1]
     parties_make_joins(rest, period)
-    prove before_joins(parties) == before_joins(rest) + party[..party.size - 1]
-    prove after_joins(parties) == after_joins(rest) + party[1..]
-    prove first_trips(parties) == first_trips(rest) + [party[0]]
-    prove are_joins(party[..party.size - 1], party[1..], period)
   }
 }
 
@@ -276,7 +256,6 @@ proof fn leg_limits_joins(tally: Tally, leg: Leg, left: [Int], came: [Int]) {
   claim left.size <= tally.pairs_on(leg)
 
   if left.size > 0 {
-    prove left.count_of(left[0]) > 0 and came.count_of(came[0]) > 0
     if tally.departures.get(leg) is some(departures) and tally.arrivals.get(leg) is some(arrivals) {
       no_pairing_has_more(left, came, departures.sorted(), arrivals.sorted())
     }
@@ -304,10 +283,6 @@ proof fn cohort_limits_joins(
         == (is_on_a_leg(trip, rest, cohort, period)
           or (leg.cohort == cohort and leaves_by(trip, leg, period)))
     }
-
-    prove before.count(trip => is_on_a_leg(trip, legs, cohort, period))
-      <= before.count(trip => is_on_a_leg(trip, rest, cohort, period))
-        + if leg.cohort == cohort { before.count(trip => leaves_by(trip, leg, period)) } else { 0 }
   }
 }
 
@@ -380,11 +355,6 @@ proof fn settling_is_joined(found: [Trip], period: Period, way: Settling) {
   require are_well_marked(found, period) and way.settles(found)
 
   claim are_joined(way.parties, period)
-
-  permutation_has_same_items(way.parties.flat_map(party => party), found)
-  prove every party in way.parties {
-    every trip in party { found.has(trip) }
-  }
 }
 
 proof fn range_has_settling(tally: Tally, found: [Trip], period: Period, way: Settling) {
@@ -397,8 +367,6 @@ proof fn range_has_settling(tally: Tally, found: [Trip], period: Period, way: Se
   settling_is_joined(found, period, way)
   parties_make_joins(parties, period)
   joins_share_out(parties)
-  prove is_permutation(firsts + after, found)
-    and is_permutation(last_trips(parties) + before, found)
   part_of_found(firsts, after, found)
   part_of_found(last_trips(parties), before, found)
 
@@ -417,7 +385,6 @@ proof fn range_has_settling(tally: Tally, found: [Trip], period: Period, way: Se
     cohort_limits_joins(tally, legs, cohort, before, period)
     cohort_has_a_party(parties, period, cohort)
     trips_add_up([], parties.flat_map(party => party), found, cohort)
-    trips_add_up(firsts, after, found, cohort)
   }
 
   low_is_at_most(tally, firsts)
@@ -430,15 +397,12 @@ proof fn part_of_found(others: [Trip], joined: [Trip], found: [Trip]) {
   claim people_in(others) <= people_in(found)
 
   permutation_has_same_items(others + joined, found)
-  prove people_in(others) + people_in(joined) == people_in(found)
 }
 
 proof fn trips_add_up(others: [Trip], joined: [Trip], found: [Trip], cohort: Cohort) {
   require is_permutation(others + joined, found)
 
   claim trips_in(others, cohort) + trips_in(joined, cohort) == trips_in(found, cohort)
-
-  permutation_filter(others + joined, found, trip => trip.first().is_in(cohort))
 }
 
 // ## A period's trips
@@ -459,7 +423,6 @@ pub proof fn trips_are_well_marked(
       if fits(earlier.last(), later.first()) { is_open_join(earlier, later, period) }
     }
   } by {
-    links.stay_is_forward(earlier.last())
     prove cards.has(earlier.last()) and cards.has(later.first())
   }
 }
