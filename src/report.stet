@@ -60,6 +60,8 @@ pub fn build(found: [Trip], period: Period, islands: Set<Text>, max_circuits: Si
 
   claim result.has_totals_of(period.own(cards_of(found)))
   claim result.visitors.is_sensible_for(found)
+  claim result.circuits == circuits.most_common(found, max_circuits)
+  claim result.gateways == gateways.rank(found, period, islands)
   claim every circuit in result.circuits { circuits.is_circuit_of(found, circuit) }
   claim is_permutation(result.gateways.map(gateway => gateway.island), islands.keys())
   claim every gateway in result.gateways { gateway.is_true_of(found, period) }
