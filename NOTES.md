@@ -15,6 +15,9 @@ SPEC.md is a short brief, so these were decided here. Each is the owner's to cha
 - **What is a port?** The island or country that it's in, and not one airport or harbor.
 - **Who may see whole trips?** Only the regional office, since a trip shows other islands' cards.
   Every unit sees the report, and small counts in it aren't hidden.
+- **Does the report keep rule 7?** Only if that means the cards themselves. A report on one quiet day
+  shows a lone card's party size and nights, and a unit can send a made-up card and see whether it
+  links. Hiding that would take a shortest period or a smallest count, so it's left as it is.
 
 ## Rules that must always hold
 1. Each card belongs to exactly one trip.
@@ -37,7 +40,7 @@ SPEC.md is a short brief, so these were decided here. Each is the owner's to cha
 - The region is the registered islands. Any other port is outside it, and so is a port in the party's
   home country, unless a card there fits.
 - A circuit is a complete trip of two or more stays, in their order. It shows all of the trip's nights,
-  even those outside the period.
+  even those outside the period. Circuits with as many visitors are in order of their islands' codes.
 - If a trip starts at an open link, it has no certain gateway. Its nights elsewhere are shown as
   unresolved under the island that it came from.
 - A trip with both a doubtful link and a missing card is counted with the doubtful ones.

@@ -70,25 +70,59 @@ Trips are worked out from the cards for each request. On four cores, a report on
 
 ## What's proved
 
-For any list of cards that's chained (src/links.stet and src/trips.stet):
+The claims are at the top of the functions in src/, and the longer proofs are in src/proofs/.
 
-- Each card belongs to exactly one trip.
-- Trip nights add up to the nights on the cards.
-- Two cards are linked only when each is the other's sole fit.
+**Chaining,** for any list of cards (src/links.stet and src/trips.stet):
+
+- Each card belongs to exactly one trip, and trip nights add up to the nights on the cards.
+- Two cards are linked only when each is the other's sole fit. Such cards are always linked, unless
+  they're day visits on one date that fit in a circle.
 - An end of a trip is marked as doubtful exactly when some card fits it.
 - No stay in a trip begins before the one before it ends.
 
-Also, the tally behind the gateway figures adds up to the period's visitor nights.
+**Reading a period** (src/period.stet), if the queries return the cards that they're asked for:
+
+- Reading one cohort at a time, in a window of dates, gives the trips that chaining every card would.
+  Each card that arrived in the period is in exactly one of them.
+- A trip doesn't depend on the order of the cards, or on the dates asked about.
+
+**The report** on those trips (src/report.stet, src/visitors.stet, src/gateways.stet and
+src/circuits.stet):
+
+- Its cards, arrivals and nights are those of the period's cards, in all and for each island.
+- However the period's trips are joined at cards that fit, the number of people is in the visitor
+  range. The low end is at most the high end, is 0 only if nobody came, and equals the high end if no
+  trip has a doubtful end.
+- Each island is listed once as a gateway, in order of its nights elsewhere. Those are the period's
+  nights on other islands, on the trips that entered there. Its unresolved nights are those of the
+  trips that came from it by an open link. Each destination has its own share of both.
+- A circuit's figures are those of the complete trips on its route, with all of their nights. Circuits
+  are in order of visitors, and one is left out only to make room for those with as many or more.
+- Each trip is counted once as complete, doubtful or missing a card.
+
+**Where the proofs stop.** They're about calls that return, so they don't say that a request ends
+within its time and memory. They can't see what a query returns. Nor do they cover the handlers in
+src/region.stet, which pass the trips to the report, cut them into pages and write the JSON.
+
+## What's checked at run time
+
+- The database's key refuses a second card under an island's serial.
+- The database refuses a card with a bad length of stay or party size, or with its own island as a
+  port. The routes check these first, so as to name the field.
+- Each card that's read from the database is checked against its type, and so can't leave before it
+  arrives.
 
 ## What's only tested
 
-- That sole fits do end up in one trip, whatever order the cards are in. This is compared with a
-  slow, plain version.
-- That the cards read for a period include its whole trips and all of their rivals.
-- That the visitor range covers every way of settling the doubtful links. This is compared with a
-  search of all the ways, and with made-up travelers whose number is known.
-- The report's totals and circuits, and which gateway gets each night.
-- That a card counts once, despite repeats, races and crashes. The database's key enforces that.
-- That no unit can read or change another's cards.
+- That the queries return the right cards, and the routes send what was worked out. The server's trips
+  are compared with those of a slow, plain version that sees every card at once, and its report with
+  the report on those. That includes rivals on the first and last days of a window.
+- That the range's low end is no lower than it has to be. It's compared with a search of all the ways
+  to settle the links, and the range with made-up travelers whose number is known.
+- That the pages of `GET /trips` show each trip once.
+- Which country a port is in, which decides whether an end is `missing` or `outside`.
+- That a card counts once, despite repeats, races and crashes.
+- That no unit can read or change another's cards, or learn of one from a refusal. The report does
+  tell it something of them (see NOTES.md).
 
 test/year_of_cards.py runs a year of made-up travel through the built server.
