@@ -254,6 +254,21 @@ test "a repeat, a correction and a withdrawal at once act as if they took turns"
   })
 }
 
+test "a batch that's still on its way when its token is replaced isn't saved" {
+  with_server(() => {
+    antigua = add_unit("AG").with_slow_body(2s)
+    (reply, _) = tasks.all(
+      () => submit(antigua, [stay("US>AG>MS", 1, 5)]),
+      () => {
+        _ = tasks.sleep(1s)
+        expect office().post("/islands/AG/token", "").status() == 201
+      },
+    )
+
+    expect reply.status() == 401 and saved_cards() == 0
+  })
+}
+
 // ## Trips
 
 const january: Str = "from=2027-01-01&to=2027-01-31"
