@@ -43,10 +43,15 @@ test "the office registers each island once, under a well-formed code" {
   })
 }
 
+// Returns the island's statistics unit, with its new token.
+fn replace_token(code: Str) -> TestClient {
+  with_token(code, office().post("/islands/{code}/token", "").text_at("token"))
+}
+
 // Registers an island, and returns its statistics unit.
 fn add_unit(code: Str) -> TestClient {
   expect add_island(office(), code).status() == 201
-  with_token(code, office().post("/islands/{code}/token", "").text_at("token"))
+  replace_token(code)
 }
 
 test "only the office hands out tokens, and a new token ends the last one" {
@@ -261,11 +266,57 @@ test "a batch that's still on its way when its token is replaced isn't saved" {
       () => submit(antigua, [stay("US>AG>MS", 1, 5)]),
       () => {
         _ = tasks.sleep(1s)
-        expect office().post("/islands/AG/token", "").status() == 201
+        _ = replace_token("AG")
       },
     )
 
     expect reply.status() == 401 and saved_cards() == 0
+  })
+}
+
+// This finds the routes by itself. Only the office may write to those under /islands.
+test "every write of a unit's is refused if its token is replaced before its body has come" {
+  with_server(() => {
+    _ = add_unit("AG")
+    for (method, pattern) in scenarios.served_routes() {
+      if method == "GET" or pattern.starts_with("/islands") { continue }
+      (antigua, path) = (replace_token("AG"), scenarios.fill_in_path(pattern, ["1"])[0])
+      (reply, _) = tasks.all(
+        () => antigua.with_slow_body(2s).call(method, path, "\{    }"),
+        () => {
+          _ = tasks.sleep(1s)
+          _ = replace_token("AG")
+        },
+      )
+
+      expect (method, pattern, reply.status()) == (method, pattern, 401)
+    }
+  })
+}
+
+test "once a new token is handed out, no write under the old one changes a card" {
+  set_time_limit(5m)
+  with_server(() => {
+    antigua = add_unit("AG")
+    _ = submit(antigua, [stay("US>AG>MS", 1, 5)])
+    write = each(0..3)
+    (reply, when_replaced) = simulate(
+      only: [],
+      () => tasks.all(
+        () => match write {
+          0 => submit(antigua, [stay("US>AG>MS", 1, 5, "2")])
+          1 => correct(antigua, stay("US>AG>MS", 1, 6))
+          else => antigua.delete("/cards/1")
+        },
+        () => {
+          _ = replace_token("AG")
+          test_db.rows("select * from card order by serial")
+        },
+      ),
+    )
+
+    expect reply.status() is 200 | 204 | 401
+    expect test_db.rows("select * from card order by serial") == when_replaced
   })
 }
 
@@ -508,7 +559,7 @@ fn with_islands(scene: fn()) {
 
 fn set_up_island(name: Str) -> Customer {
   code = code_for(name)
-  unit = with_token(code, office().post("/islands/{code}/token", "").text_at("token"))
+  unit = replace_token(code)
   cards = [1, 2].map(number => stay("US>{code}>MS", number, 5, "{name}-{number}"))
   _ = submit(unit, cards)
   _ = correct(unit, cards[0])
