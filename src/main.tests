@@ -320,6 +320,28 @@ test "once a new token is handed out, no write under the old one changes a card"
   })
 }
 
+// The slow database makes the batches overlap, so that one is always being saved.
+test "a stream of batches can't keep the office from replacing their token" {
+  set_time_limit(2m)
+  with_server(() => {
+    antigua = add_unit("AG")
+    scenarios.set_peer("sql", :slow(500ms))
+    _ = tasks.all(
+      () => {
+        _ = tasks.sleep(10s)
+        expect office().post("/islands/AG/token", "").status() == 201
+      },
+      () => tasks.map_index(10, sender => {
+        _ = tasks.sleep(250ms * sender)
+        for number in 0..25 {
+          card = stay("US>AG>MS", 1, 5, "{sender}-{number}")
+          if submit(antigua, [card]).status() == 401 { break }
+        }
+      }),
+    )
+  })
+}
+
 // ## Trips
 
 const january: Str = "from=2027-01-01&to=2027-01-31"
