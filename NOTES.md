@@ -28,6 +28,7 @@ SPEC.md is a short brief, so these were decided here. Each is the owner's to cha
 5. A card that's sent twice is counted once.
 6. The trips depend only on the cards, and not on the order they came in or the dates asked about.
 7. No unit can read or change another island's cards.
+8. Once a token is replaced, it changes no card. Its holder can't keep that from happening.
 
 ## Other rules
 - A period includes both of its dates. A card counts in the period of its arrival, with all of its
@@ -47,4 +48,5 @@ SPEC.md is a short brief, so these were decided here. Each is the owner's to cha
 - A card is refused if it leaves before it arrives, is longer than 366 nights, is dated before 1900,
   has a party outside 1 to 10,000, or names its own island as a port.
 - A serial is 1 to 64 letters, digits, hyphens or underscores. A withdrawn card's serial is free again.
+- A unit's writes take turns. A read that began before its token was replaced may still finish.
 - Only a code's form is checked, and not that ISO 3166 lists it. An island can't be renamed or removed.

@@ -109,6 +109,7 @@ src/region.stet, which pass the trips to the report, cut them into pages and wri
 - The database's key refuses a second card under an island's serial.
 - The database refuses a card with a bad length of stay or party size, or with its own island as a
   port. The routes check these first, so as to name the field.
+- Each write checks its token again in its own transaction, and locks it until the commit.
 - Each card that's read from the database is checked against its type, and so can't leave before it
   arrives.
 
@@ -122,6 +123,7 @@ src/region.stet, which pass the trips to the report, cut them into pages and wri
 - That the pages of `GET /trips` show each trip once.
 - Which country a port is in, which decides whether an end is `missing` or `outside`.
 - That a card counts once, despite repeats, races and crashes.
+- That a replaced token changes no card, and that a stream of writes can't hold off its replacement.
 - That no unit can read or change another's cards, or learn of one from a refusal. The report does
   tell it something of them (see NOTES.md).
 

@@ -6,6 +6,7 @@ import json { Json }
 import keys
 import sql { Row }
 import server/auth
+import server/db { Tx }
 import server/http { SignedIn, Staff }
 import server/tables
 import server/verbs
@@ -17,39 +18,48 @@ import ./places { Place }
 // rank, since the library knows a role by its number.
 pub type Role = unit | office
 
-// A unit's id is its island's code, and no code is in lower case.
-const office_id: Str = "office"
+// A unit has the hash of the token that it signed in with.
+pub type Caller { name: Text, token_hash: List<u8>? = none }
+
+// A unit's name is its island's code, and no code is in lower case.
+const office_name: Str = "office"
 
 data TokenOwner is Row { code: Text }
 
 // The office's token is a setting. A unit's is stored, as its hash.
-pub fn sign_in(request: http.SignInRequest, admin_token: keys.Key) -> auth.SignIn<Text> {
+pub fn sign_in(request: http.SignInRequest, admin_token: keys.Key) -> auth.SignIn<Caller> {
   proof = auth.verify_key("ADMIN_TOKEN", request.bearer(), admin_token) catch e {
     return auth.key_unavailable(e)
   }
 
   if proof is not none {
-    return auth.by_proof_lookup(proof, _ => :found(copy office_id, Int(Role.office)))
+    return auth.by_proof_lookup_with_id(
+      proof,
+      _ => :found(Caller { name: office_name }, Int(Role.office)),
+      caller => caller.name,
+    )
   }
 
-  auth.by_hash(request.bearer(), hash => {
-    owner = Islands.whole().find_by_token<TokenOwner>("token_hash", hash) else return :unknown
-    :found(owner.code, Int(Role.unit))
-  })
+  auth.by_hash_with_id(request.bearer(), hash => find_unit(hash), caller => caller.name)
+}
+
+fn find_unit(hash: [u8; 32]) -> auth.LookupResult<Caller> {
+  owner = Islands.whole().find_by_token<TokenOwner>("token_hash", hash) else return :unknown
+  :found(Caller { name: owner.code, token_hash: copy hash[..] }, Int(Role.unit))
 }
 
 // An island's statistics unit. The office has no island, so it isn't one.
-pub check Unit { caller: SignedIn<Text> }
+pub check Unit { caller: SignedIn<Caller> }
 
-pub Unit is verbs.Caller<Text> {
+pub Unit is verbs.Caller<Caller> {
   checks = ["unit"]
-  fn admit(take by: SignedIn<Text>, _given: (), edit _tx: verbs.NoDatabase) -> Unit {
+  fn admit(take by: SignedIn<Caller>, _given: (), edit _tx: verbs.NoDatabase) -> Unit {
     if by.role != Int(Role.unit) { fail error.forbidden("only an island's unit has cards") }
     Unit { caller: by }
   }
 }
 
-pub fn Unit.island(self) -> Str { @caller.id }
+pub fn Unit.island(self) -> Str { @caller.id.name }
 
 // ## Tables
 
@@ -63,7 +73,7 @@ Islands is tables.Unowned {
 
 pub fn islands() -> sql.Rows<Island> { Islands.readable() }
 
-pub fn islands_for_office(office: Staff<Text>) -> sql.Writable<Islands, sql.Everyone> {
+pub fn islands_for_office(office: Staff<Caller>) -> sql.Writable<Islands, sql.Everyone> {
   Islands.whole().for_staff(office)
 }
 
@@ -74,7 +84,19 @@ Cards is tables.OfMember {
   member_column = "island"
 }
 
-pub fn own_cards(unit: Unit) -> sql.Writable<Cards> { Cards.writable(unit.caller.owner()) }
+pub fn own_cards(unit: Unit) -> sql.Rows<Cards> { Cards.readable(unit.caller.owner()) }
+
+// Fails with 401 if the unit's token has been replaced since it signed in. Otherwise it can't be
+// replaced until `tx` ends. A unit's writes take turns at that lock, since if they shared it, a
+// stream of them could keep the office waiting.
+pub fn cards_to_change(edit tx: Tx, unit: Unit) -> sql.Writable<Cards> {
+  _ = tx.one<Text>("""
+    select code from {Islands.whole().shared()} where token_hash = {unit.caller.id.token_hash}
+    for no key update
+    """)
+    else fail error.new(401, code: "token_replaced")
+  Cards.writable(unit.caller.owner())
+}
 
 // Every island's, for chaining. package.stet lets only region.stet call this.
 pub fn every_card() -> sql.Rows<Cards> { Cards.whole().shared().read_only() }

@@ -8,11 +8,11 @@ import server/db { Page, Tx }
 import server/http
 import server/owned
 import server/verbs { Verbs }
-import ./access { Unit }
+import ./access { Caller, Unit }
 import ./card { Card, Day, PartySize, Serial, max_nights }
 import ./places { Country, Place }
 
-pub fn add_routes(edit router: http.Router<Text>) {
+pub fn add_routes(edit router: http.Router<Caller>) {
   router.with(http.Options { max_body: 8 << 20, cpu: 2s }, group => {
     group.change("POST /cards", submit)
   })
@@ -58,10 +58,11 @@ data Receipt is Json { added: Int, already_had: Int }
 fn submit(unit: Unit, edit tx: Tx, batch: Batch) -> Receipt {
   for at, new in batch.cards { new.answers.value.check(unit.island(), "cards[{at}].") }
 
-  // Batches that overlap can't deadlock if both insert in the same order.
-  own = access.own_cards(unit)
-  added =
-    tx.insert_all_new_and_count(own, "island, serial", batch.cards.sorted_by(new => new.serial[..]))
+  own = access.cards_to_change(edit tx, unit)
+  added = tx.insert_all_new_and_count(own, "island, serial", batch.cards)
+
+  // Reading the cards back would conflict with the batches that are waiting for their turn.
+  if added == batch.cards.size { return Receipt { added, already_had: 0 } }
 
   serials = batch.cards.map(new => new.serial)
   rows = tx.all<NewCard>("select * from {own} where serial = any({serials})")
@@ -86,8 +87,9 @@ fn show_card(unit: Unit, serial: Serial) -> Card {
 
 fn correct(unit: Unit, edit tx: Tx, serial: Serial, answers: Answers) {
   answers.check(unit.island())
+  own = access.cards_to_change(edit tx, unit)
   tx.must_change("""
-    update {access.own_cards(unit)}
+    update {own}
     set arrived = {answers.arrived}, departed = {answers.departed},
       party_size = {answers.party_size}, home_country = {answers.home_country},
       previous_port = {answers.previous_port}, next_port = {answers.next_port}
@@ -96,5 +98,6 @@ fn correct(unit: Unit, edit tx: Tx, serial: Serial, answers: Answers) {
 }
 
 fn withdraw(unit: Unit, edit tx: Tx, serial: Serial) {
-  tx.must_change("delete from {access.own_cards(unit)} where serial = {serial}")
+  own = access.cards_to_change(edit tx, unit)
+  tx.must_change("delete from {own} where serial = {serial}")
 }

@@ -6,23 +6,23 @@ import server/db { Page, Tx }
 import server/http { Created, SignedIn, Staff }
 import server/owned
 import server/verbs { Verbs }
-import ./access { Island }
+import ./access { Caller, Island }
 import ./places { Place }
 
-pub fn add_routes(edit router: http.Router<Text>) {
+pub fn add_routes(edit router: http.Router<Caller>) {
   router.read("GET /islands", list_islands)
   router.change("POST /islands", add_island)
   router.change("POST /islands/:code/token", replace_token)
 }
 
-fn list_islands(_: SignedIn<Text>, paging: owned.Wanted<100>) -> Page<Island> {
+fn list_islands(_: SignedIn<Caller>, paging: owned.Wanted<100>) -> Page<Island> {
   db.page<Island>(access.islands(), "code", paging.page())
 }
 
 type Name = Text where 1 <= it.char_count() <= 100
 data NewIsland is Json { code: Place, name: Name }
 
-fn add_island(office: Staff<Text>, edit tx: Tx, new: NewIsland) -> Created<Island> {
+fn add_island(office: Staff<Caller>, edit tx: Tx, new: NewIsland) -> Created<Island> {
   Created(
     tx.execute_one<Island>("""
       insert into {access.islands_for_office(office)} (code, name) values ({new.code}, {new.name})
@@ -33,7 +33,7 @@ fn add_island(office: Staff<Text>, edit tx: Tx, new: NewIsland) -> Created<Islan
 }
 
 // The unit's last token stops working.
-fn replace_token(office: Staff<Text>, edit tx: Tx, code: Place) -> http.Response {
+fn replace_token(office: Staff<Caller>, edit tx: Tx, code: Place) -> http.Response {
   token = auth.new_token()
   tx.must_change(
     "update {access.islands_for_office(office)} set token_hash = {token.hash} where code = {code}"

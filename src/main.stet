@@ -8,13 +8,13 @@ import system
 import server/config
 import server/db { Db }
 import server/http
-import ./access { Role }
+import ./access { Caller, Role }
 import ./cards
 import ./database
 import ./islands
 import ./region
 
-fn add_routes(edit router: http.Router<Text>) {
+fn add_routes(edit router: http.Router<Caller>) {
   // Each row is keyed by a name that its sender chose, so a repeated write can't add it twice.
   router.ignore_idempotency_keys()
 

@@ -277,12 +277,13 @@ test "a batch that's still on its way when its token is replaced isn't saved" {
 // This finds the routes by itself. Only the office may write to those under /islands.
 test "every write of a unit's is refused if its token is replaced before its body has come" {
   with_server(() => {
-    _ = add_unit("AG")
+    (_, card) = (add_unit("AG"), stay("US>AG>MS", 1, 5))
     for (method, pattern) in scenarios.served_routes() {
       if method == "GET" or pattern.starts_with("/islands") { continue }
       (antigua, path) = (replace_token("AG"), scenarios.fill_in_path(pattern, ["1"])[0])
+      body = if method == "POST" { batch_of([card]) } else { answers_on(card).finish() }
       (reply, _) = tasks.all(
-        () => antigua.with_slow_body(2s).call(method, path, "\{    }"),
+        () => antigua.with_slow_body(2s).call(method, path, body),
         () => {
           _ = tasks.sleep(1s)
           _ = replace_token("AG")

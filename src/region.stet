@@ -5,14 +5,14 @@ import server/db { Page, Tx }
 import server/http { SignedIn, Staff }
 import server/owned
 import server/verbs { Verbs }
-import ./access
+import ./access { Caller }
 import ./card { Card, Cohort, max_nights }
 import ./compute
 import ./period { Period }
 import ./report { Report }
 import ./trips { End, Trip }
 
-pub fn add_routes(edit router: http.Router<Text>) {
+pub fn add_routes(edit router: http.Router<Caller>) {
   router.with(http.Options { time_limit: 2m, cpu: 60s, memory: 2 << 30 }, group => {
     group.query("GET /trips", list_trips)
     group.query("GET /report", show_report)
@@ -46,7 +46,7 @@ data TripView is Json { start: End, end: End, nights: Int, cards: List<Card> }
 // This pages through the period's cards, and shows each trip at its first card in the period. So a
 // page may have fewer trips than its limit, or none, without being the last.
 fn list_trips(
-  _: Staff<Text>,
+  _: Staff<Caller>,
   edit tx: Tx,
   period: Period,
   paging: owned.Wanted<1000>,
@@ -75,7 +75,7 @@ fn list_trips(
 
 data Detail is http.Query { circuits: Size = 20 }
 
-fn show_report(_: SignedIn<Text>, edit tx: Tx, period: Period, detail: Detail) -> Report {
+fn show_report(_: SignedIn<Caller>, edit tx: Tx, period: Period, detail: Detail) -> Report {
   islands = read_islands(edit tx)
   found = read_trips(edit tx, period, islands)
   compute.aside(() => report.build(found, period, islands, detail.circuits))
