@@ -467,6 +467,30 @@ test "a report that's read during writes adds up" {
   })
 }
 
+// ## A busy server
+
+// Each cohort is a query, so with these cards January's trips take 40 seconds to read.
+fn make_january_slow(unit: TestClient) {
+  cards = List.filled_by(40, at => Card { ..stay("US>AG>US", 1, 5, "{at}"), party_size: at + 1 })
+  expect submit(unit, cards).int_at("added") == 40
+  scenarios.set_peer("sql", :slow(1s))
+}
+
+test "a unit that asks for many reports at once doesn't keep another from sending cards" {
+  set_time_limit(2m)
+  with_server(() => {
+    (antigua, montserrat) = (add_unit("AG"), add_unit("MS"))
+    make_january_slow(antigua)
+    _ = tasks.all(
+      () => {
+        _ = tasks.sleep(10s)
+        expect submit(montserrat, [stay("AG>MS>US", 5, 9)]).status() == 200
+      },
+      () => tasks.map_index(20, _ => antigua.get("/report?{january}")),
+    )
+  })
+}
+
 // ## The server against the plain version
 
 // Registers the samples' islands, and has each unit send its own of `cards`.
