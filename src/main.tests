@@ -491,6 +491,28 @@ test "a unit that asks for many reports at once doesn't keep another from sendin
   })
 }
 
+// This finds the routes by itself. Each is flooded by the office, which may read across islands.
+test "whichever route one caller floods with reads, a unit can still write and get its report" {
+  set_time_limit(5m)
+  with_server(() => {
+    (antigua, montserrat) = (add_unit("AG"), add_unit("MS"))
+    make_january_slow(antigua)
+    for at, (method, pattern) in scenarios.served_routes() {
+      if method != "GET" { continue }
+      path = "{scenarios.fill_in_path(pattern, ["1"])[0]}?{january}"
+      _ = tasks.all(
+        () => {
+          _ = tasks.sleep(10s)
+          sent = submit(montserrat, [stay("US>MS>US", 40, 41, "{at}")])
+          report = montserrat.with_timeout(20s).get("/report?from={day(40)}&to={day(40)}")
+          expect sent.end is :status(200) and report.end is :status(200)
+        },
+        () => tasks.map_index(20, _ => office().get(path)),
+      )
+    }
+  })
+}
+
 // ## The server against the plain version
 
 // Registers the samples' islands, and has each unit send its own of `cards`.
