@@ -7,6 +7,7 @@ import datetime
 import json
 import os
 import random
+import signal
 import subprocess
 import time
 import urllib.error
@@ -88,6 +89,28 @@ def check_largest_batch(token, card):
     assert timed("largest batch", lambda: call("/cards", token, {"cards": batch[:BATCH]}))["added"] == BATCH
 
 
+def check_long_pause(token):
+    """Chaining a large cohort can take seconds between two queries. Stopping the server stands in
+    for that, while it reads a batch in which each card is a cohort."""
+    batch = [{
+        "serial": f"size-{size}", "arrived": "2030-01-01", "departed": "2030-01-01", "party_size": size,
+        "home_country": "US", "previous_port": "US", "next_port": "US",
+    } for size in range(1, BATCH + 1)]
+    call("/cards", token, {"cards": batch})
+
+    day = "from=2030-01-01&to=2030-01-01"
+    with concurrent.futures.ThreadPoolExecutor() as pool:
+        report = pool.submit(call, f"/report?{day}", token)
+        page = pool.submit(call, f"/trips?{day}", ADMIN_TOKEN)
+        time.sleep(0.2)
+        server.send_signal(signal.SIGSTOP)
+        try:
+            time.sleep(4)
+        finally:
+            server.send_signal(signal.SIGCONT)
+        assert report.result()["cards"] == BATCH and page.result()["items"]
+
+
 def main():
     wait_until_ready()
     tokens = {}
@@ -122,6 +145,7 @@ def main():
     assert sum(trip["cards"][0]["party_size"] for trip in trips) == report["visitors"]["high"]
 
     check_largest_batch(tokens["BB"], cards["BB"][0])
+    check_long_pause(tokens["BB"])
 
 
 server = subprocess.Popen([os.environ["PROGRAM"]], env=os.environ | {"ADMIN_TOKEN": ADMIN_TOKEN})
