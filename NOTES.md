@@ -29,6 +29,7 @@ SPEC.md is a short brief, so these were decided here. Each is the owner's to cha
 6. The trips depend only on the cards, and not on the order they came in or the dates asked about.
 7. No unit can read or change another island's cards.
 8. Once a token is replaced, it changes no card. Its holder can't keep that from happening.
+9. One caller's reads can't stop the others from writing, or from getting their reports.
 
 ## Other rules
 - A period includes both of its dates. A card counts in the period of its arrival, with all of its

@@ -66,7 +66,9 @@ A list takes `limit`, and `after` with the last page's `next`. It ends when ther
 page of trips may be short or empty before then.
 
 Trips are worked out from the cards for each request. On four cores, a report on a million cards took
-5 s and about 500 MB. A request may use 2 GiB, so ask about a few million cards at most at a time.
+5 to 7 s and about 500 MB. A request may use 2 GiB, which is about three million cards, and gets 507
+past that. Each copy of the server works on four reports or pages of trips at once, and on two for any
+one caller. The rest wait their turn, and get 504 if they aren't done in two minutes.
 
 ## What's proved
 
@@ -124,6 +126,7 @@ src/region.stet, which pass the trips to the report, cut them into pages and wri
 - Which country a port is in, which decides whether an end is `missing` or `outside`.
 - That a card counts once, despite repeats, races and crashes.
 - That a replaced token changes no card, and that a stream of writes can't hold off its replacement.
+- That one caller's reads don't crowd out the others, and that a report outlasts a long pause.
 - That no unit can read or change another's cards, or learn of one from a refusal. The report does
   tell it something of them (see NOTES.md).
 

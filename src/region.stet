@@ -1,9 +1,11 @@
 // The routes that look across all of the islands' cards. Trips aren't stored. They're worked out
 // for each request, so a late or corrected card can't leave a stale link behind.
+import error
 import json { Json }
 import server/db { Page, Tx }
 import server/http { SignedIn, Staff }
 import server/owned
+import server/slots
 import server/verbs { Verbs }
 import ./access { Caller }
 import ./card { Card, Cohort, max_nights }
@@ -14,9 +16,19 @@ import ./trips { End, Trip }
 
 pub fn add_routes(edit router: http.Router<Caller>) {
   router.with(http.Options { time_limit: 2m, cpu: 60s, memory: 2 << 30 }, group => {
-    group.query("GET /trips", list_trips)
-    group.query("GET /report", show_report)
+    group.read("GET /trips", list_trips)
+    group.read("GET /report", show_report)
   })
+}
+
+// Reads the database as it was at one moment, when it's this caller's turn. Chaining is slow and
+// large, so it mustn't take every connection, or one caller every turn. An ordinary snapshot would
+// be ended after 3 seconds of chaining.
+fn read_in_turn<R>(work: concurrent fn(edit Tx) -> R fails error.Error) -> R {
+  slots.run_when_free("chaining", () => 4, forever, max_per_tenant: 2, () => {
+    var no_output = ()
+    db.long_snapshot(edit no_output, (tx, _) => work(edit tx))
+  }) else fail error.unavailable("the time ran out while other reports were running")
 }
 
 fn read_islands(edit tx: Tx) -> Set<Text> {
@@ -43,16 +55,15 @@ fn read_trips(edit tx: Tx, period: Period, islands: Set<Text>) -> List<Trip> {
 
 data TripView is Json { start: End, end: End, nights: Int, cards: List<Card> }
 
+fn list_trips(_: Staff<Caller>, period: Period, paging: owned.Wanted<1000>) -> Page<TripView> {
+  read_in_turn(tx => page_of_trips(edit tx, period, paging.page()))
+}
+
 // This pages through the period's cards, and shows each trip at its first card in the period. So a
 // page may have fewer trips than its limit, or none, without being the last.
-fn list_trips(
-  _: Staff<Caller>,
-  edit tx: Tx,
-  period: Period,
-  paging: owned.Wanted<1000>,
-) -> Page<TripView> {
+fn page_of_trips(edit tx: Tx, period: Period, wanted: db.PageRequest) -> Page<TripView> {
   rows = access.every_card().where("arrived between {period.from} and {period.to}")
-  page = tx.page<Card>(rows, "arrived, island, serial", paging.page())
+  page = tx.page<Card>(rows, "arrived, island, serial", wanted)
   (some(first), some(last)) = (page.items.first(), page.items.last())
     else return Page { items: [], next: none }
 
@@ -75,8 +86,10 @@ fn list_trips(
 
 data Detail is http.Query { circuits: Size = 20 }
 
-fn show_report(_: SignedIn<Caller>, edit tx: Tx, period: Period, detail: Detail) -> Report {
-  islands = read_islands(edit tx)
-  found = read_trips(edit tx, period, islands)
-  compute.aside(() => report.build(found, period, islands, detail.circuits))
+fn show_report(_: SignedIn<Caller>, period: Period, detail: Detail) -> Report {
+  read_in_turn(tx => {
+    islands = read_islands(edit tx)
+    found = read_trips(edit tx, period, islands)
+    compute.aside(() => report.build(found, period, islands, detail.circuits))
+  })
 }
