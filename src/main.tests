@@ -321,6 +321,30 @@ test "once a new token is handed out, no write under the old one changes a card"
   })
 }
 
+// Each of the write's queries takes 2 seconds. The office's take none, so it can overtake any of
+// them.
+test "a write that's overtaken at any step by its token's replacement isn't saved after it" {
+  with_server(() => {
+    _ = submit(add_unit("AG"), [stay("US>AG>MS", 1, 5)])
+    for step in 0..6 {
+      antigua = replace_token("AG")
+      scenarios.set_peer("sql", :slow(2s))
+      (reply, when_replaced) = tasks.all(
+        () => correct(antigua, stay("US>AG>MS", 1, 6 + step)),
+        () => {
+          _ = tasks.sleep(1s + 2s * step)
+          scenarios.set_peer("sql", :ok)
+          _ = replace_token("AG")
+          test_db.rows("select * from card")
+        },
+      )
+
+      expect reply.status() is 204 | 401
+      expect test_db.rows("select * from card") == when_replaced
+    }
+  })
+}
+
 // The slow database makes the batches overlap, so that one is always being saved.
 test "a stream of batches can't keep the office from replacing their token" {
   set_time_limit(2m)
