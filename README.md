@@ -70,6 +70,9 @@ Trips are worked out from the cards for each request. On four cores, a report on
 past that. Each copy of the server works on four reports or pages of trips at once, and on two for any
 one caller. The rest wait their turn, and get 504 if they aren't done in two minutes.
 
+Each page of trips chains two months of cards or more, whatever its `limit`. That took 0.6 s at a million
+cards a year, so use `limit=1000` to list a long period.
+
 ## What's proved
 
 The claims are at the top of the functions in src/, and the longer proofs are in src/proofs/.
