@@ -1,66 +1,83 @@
 # Notes
 
 ## Open questions
-SPEC.md is a short brief, so these were decided here. Each is the owner's to change.
-
-- **Is a card one stay, or one border crossing?** One stay. It has an arrival and a departure date,
-  since the brief speaks of the nights on a card.
-- **How far apart may a departure and an arrival be?** The same day or the next, to allow for a night
-  at sea. That night is on no card, so it isn't counted.
-- **Should a missing card widen the range?** It doesn't. The range covers the doubtful links between
-  the cards that were sent. A party whose middle card was never sent counts as two, so the report says
-  how many trips have a missing card. Nothing scales a sample up. One couple can thus show as exactly
-  4 visitors. If the brief's "unresolved links" include these, the low end would need a rule for how
-  long an unseen stay may be.
-- **How low may the low end be?** Day visits on one date that fit in a circle add nobody to it, unless
-  they're all that their cohort has. So ten such circles and one other couple give a low end of 2,
-  though it takes 22 people. The range still has the true number. Counting a party for each circle
-  would narrow it, and would take a search for the circles among the doubtful links.
-- **What is a gateway?** The island where a trip enters the region. The island that it leaves from,
-  and those that it passes through, get no credit.
-- **What is a port?** The island or country that it's in, and not one airport or harbor.
-- **Is `KN-N` in the region if only `KN` is registered, or the other way round?** No. A card that
-  names it ends its trip as `outside`, so the party is counted again on its next island. The
-  alternative is to refuse such a port, but it may be a real island that doesn't take part.
-- **Who may see whole trips?** Only the regional office, since a trip shows other islands' cards.
-  Every unit sees the report, and small counts in it aren't hidden.
-- **Does the report keep rule 7?** Only if that means the cards themselves. A report on one quiet day
-  shows a lone card's party size and nights, and its circuit shows the party's whole route. A unit can
-  also send a batch of made-up cards and see which one links, which gives away the home country and
-  next port. Hiding that would take a shortest period or a smallest count, so it's left as it is.
-- **Are the units trusted not to flood the service with cards?** Yes, so there's no quota. One that
-  sent millions could push the reports on those dates past their time or memory, for everyone. Only
-  its own token can withdraw them, one at a time.
+- **May a unit work out another island's details by trial?** It can. It sends a made-up card for a
+  crossing, and corrects it until `GET /open-cards` stops saying `mismatch`. On a quiet crossing that
+  gives away a party's birth year or flight. No reply shows the other card, so rule 7 holds as it was
+  settled below. Stopping this would take a limit on cards and corrections.
+- **Should the range allow for a slip that makes a false link?** It doesn't, since it keeps the links
+  that were made. Say two couples leave on the 3rd and the 4th and each lands a day later. If wrong
+  years link the two cards of the 4th, the other two can't be joined, and four people show as exactly
+  six. The alternative is a low end that also undoes the links that only details made.
 
 ## Rules that must always hold
 1. Each card belongs to exactly one trip.
 2. Trip nights add up to the nights on the cards.
 3. Two cards are linked only when each is the other's sole fit.
-4. A doubtful link is never guessed. The visitor count is a range that covers every way of settling
-   the doubtful links.
+4. A doubtful link is never guessed. The visitor count is a range that covers every way of joining the
+   trips at their open ends, whatever the details say.
 5. A card that's sent twice is counted once.
 6. The trips depend only on the cards, and not on the order they came in or the dates asked about.
 7. No unit can read or change another island's cards.
 8. Once a token is replaced, it changes no card. Its holder can't keep that from happening.
 9. One caller's reads can't stop the others from writing, or from getting their reports.
+10. Cards that disagree are never linked to each other, and a blank never rules a card out.
+11. Where no card has details, every answer is what it was before there were details, apart from
+    `"with_mismatch": 0`.
 
 ## Other rules
 - A period includes both of its dates. A card counts in the period of its arrival, with all of its
   nights. So months add up for arrivals and nights, but not for visitors.
 - A trip's `nights` are the party's. The report's nights are multiplied by the party's size.
-- The range's high end counts each trip as a different party. Its low end joins as many trips as the
-  doubtful links allow at once, and is the likelier figure when few cards are missing.
+- The range's high end counts each trip as a different party. Its low end keeps the links that were
+  made, and joins as many trips as it can at their doubtful and mismatched ends, ignoring details. It's
+  the likelier figure when few cards are missing.
 - A stay of no nights is a card like any other. If such cards fit in a circle, their links are all
   left open.
 - The region is the registered islands. Any other port is outside it, and so is a port in the party's
-  home country, unless a card there fits.
+  home country, unless a card there fits or disagrees.
 - A circuit is a complete trip of two or more stays, in their order. It shows all of the trip's nights,
   even those outside the period. Circuits with as many visitors are in order of their islands' codes.
 - If a trip starts at an open link, it has no certain gateway. Its nights elsewhere are shown as
   unresolved under the island that it came from.
-- A trip with both a doubtful link and a missing card is counted with the doubtful ones.
+- A trip with two kinds of open end counts once: as doubtful first, then mismatch, then missing.
 - A card is refused if it leaves before it arrives, is longer than 366 nights, is dated before 1900,
   has a party outside 1 to 10,000, or names its own island as a port.
 - A serial is 1 to 64 letters, digits, hyphens or underscores. A withdrawn card's serial is free again.
 - A unit's writes take turns. A read that began before its token was replaced may still finish.
 - Only a code's form is checked, and not that ISO 3166 lists it. An island can't be renamed or removed.
+
+### Details
+- A card's details are `birth_year`, `arrived_by` and `departed_by`. One that's left out or null is
+  blank, and is left out of replies. The report shows none.
+- A birth year is a whole number from 1800 to the year of arrival.
+- A flight or sailing loses its spaces and hyphens, and its letters become capitals. What's left must
+  be at most 16 of A to Z and 0 to 9, and is blank if it's nothing. A tab, a dash of another kind or a
+  letter with an accent is refused.
+- Details are part of the card. A used serial with other details, more or fewer, gets 409, and a
+  correction replaces all three.
+- Two cards that would otherwise fit disagree if both give a birth year and these differ, or if the
+  earlier's `departed_by` and the later's `arrived_by` are both given and differ. A card that agrees
+  doesn't beat a blank one. Only the two cards are compared, and not the rest of their trips.
+- An end is `mismatch` if no card fits there but some card disagrees, even one that's linked to
+  another. That comes before `missing` and `outside`. Circuits and gateways treat it like `missing`.
+- A side of a card is `linked`, or else what its trip shows at that end. It's open if it's `doubtful`,
+  `mismatch` or `missing`. A unit's open cards are in order of arrival, and then of serial.
+
+### Settled by the owner
+- A card is one stay, and not one border crossing.
+- An arrival fits a departure on the same day or the day before, to allow for a night at sea. That
+  night is on no card, so it isn't counted.
+- A card that was never sent doesn't widen the range. A party whose middle card is missing counts as
+  two, so the report says how many trips have a missing card. Nothing scales a sample up.
+- Circles of day visits may leave the low end loose. Day visits on one date that could be joined in a
+  circle add nobody to it, unless they're all that their cohort has.
+- A gateway is the island where a trip enters the region. The island that it leaves from, and those
+  that it passes through, get no credit.
+- A port is an island or a country, and not one airport or harbor.
+- `KN-N` isn't in the region if only `KN` is registered, nor the other way round. A card that names it
+  ends its trip as `outside`, so the party is counted again on its next island.
+- Only the regional office sees whole trips. Every unit sees the report, which may show small counts.
+- Rule 7 is about the cards themselves. A report on a quiet day may show a lone party's size, nights
+  and route, and made-up cards may draw out its home country and next port.
+- The units are trusted not to flood the service, so there's no quota on cards.
