@@ -20,6 +20,15 @@ fn is_serial(text: Str) -> Bool {
     and text.bytes.all(byte => byte.is_letter() or byte.is_digit() or byte is '-' | '_')
 }
 
+pub type BirthYear = Int where it >= 1800, "must be 1800 or later"
+
+// A flight or a sailing, such as LI521. Each has one spelling, so cards can be compared by it.
+pub type Passage = Text where is_passage(it), "must be 1 to 16 capitals or digits"
+
+fn is_passage(text: Str) -> Bool {
+  1 <= text.size <= 16 and text.bytes.all(byte => byte is 'A'..='Z' | '0'..='9')
+}
+
 pub data Card {
   island: Place,
   serial: Serial,  // The island's own number for the card.
@@ -29,6 +38,10 @@ pub data Card {
   home_country: Country,
   previous_port: Place,
   next_port: Place,
+  // The details, which tell apart parties that are otherwise alike. Each may be blank.
+  birth_year: BirthYear? = none,  // Of the party's oldest member.
+  arrived_by: Passage? = none,
+  departed_by: Passage? = none,
 } where arrived <= departed
 
 pub Card is Json

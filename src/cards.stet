@@ -9,7 +9,7 @@ import server/http
 import server/owned
 import server/verbs { Verbs }
 import ./access { Caller, Unit }
-import ./card { Card, Day, PartySize, Serial, max_nights }
+import ./card { BirthYear, Card, Day, PartySize, Passage, Serial, max_nights }
 import ./places { Country, Place }
 
 pub fn add_routes(edit router: http.Router<Caller>) {
@@ -31,10 +31,13 @@ data Answers is Json, Row {
   home_country: Country,
   previous_port: Place,
   next_port: Place,
+  birth_year: BirthYear? = none,
+  arrived_by: Text? = none,
+  departed_by: Text? = none,
 }
 
-// Fails with 400 if the answers contradict each other. `prefix` is their path in the request.
-fn Answers.check(self, island: Str, prefix: Str = "") {
+// Returns the answers as they're saved, or fails with 400. `prefix` is their path in the request.
+fn Answers.checked(self, island: Str, prefix: Str = "") -> Answers {
   nights = time.days_between(@arrived, @departed)
   if nights < 0 { refuse("{prefix}departed", "can't be before the arrival") }
   if nights > max_nights {
@@ -43,6 +46,25 @@ fn Answers.check(self, island: Str, prefix: Str = "") {
 
   if @previous_port == island { refuse("{prefix}previous_port", "can't be this island") }
   if @next_port == island { refuse("{prefix}next_port", "can't be this island") }
+  if @birth_year is some(year) and year > @arrived.year {
+    refuse("{prefix}birth_year", "can't be after the year of arrival")
+  }
+
+  Answers {
+    ..self,
+    arrived_by: passage_in(@arrived_by else "", "{prefix}arrived_by"),
+    departed_by: passage_in(@departed_by else "", "{prefix}departed_by"),
+  }
+}
+
+fn passage_in(written: Str, field: Str) -> Passage? {
+  code = written.replace(" ", "").replace("-", "").upper_ascii()
+  passage = Passage.of(code)
+  if passage is none and not code.is_empty() {
+    refuse(field, "must be at most 16 letters or digits, apart from spaces and hyphens")
+  }
+
+  passage
 }
 
 fn refuse(field: Str, take reason: error.Sentence) {
@@ -56,25 +78,28 @@ data Receipt is Json { added: Int, already_had: Int }
 
 // Saves all of the batch or none of it. A card that's sent again is counted once.
 fn submit(unit: Unit, edit tx: Tx, batch: Batch) -> Receipt {
-  for at, new in batch.cards { new.answers.value.check(unit.island(), "cards[{at}].") }
+  var cards = batch.cards
+  for at, edit new in cards {
+    new.answers.value = new.answers.value.checked(unit.island(), "cards[{at}].")
+  }
 
   own = access.cards_to_change(edit tx, unit)
-  added = tx.insert_all_new_and_count(own, "island, serial", batch.cards)
+  added = tx.insert_all_new_and_count(own, "island, serial", cards)
 
   // Reading the cards back would conflict with the batches that are waiting for their turn.
-  if added == batch.cards.size { return Receipt { added, already_had: 0 } }
+  if added == cards.size { return Receipt { added, already_had: 0 } }
 
-  serials = batch.cards.map(new => new.serial)
+  serials = cards.map(new => new.serial)
   rows = tx.all<NewCard>("select * from {own} where serial = any({serials})")
   saved = Map.of(rows, row => (row.serial, row.answers.value))
-  for at, new in batch.cards {
+  for at, new in cards {
     if saved[new.serial] != new.answers.value {
       conflict = error.conflict("is already on a different card", code: "serial_taken")
       fail error.with_field(conflict, "cards[{at}].serial")
     }
   }
 
-  Receipt { added, already_had: batch.cards.size - added }
+  Receipt { added, already_had: cards.size - added }
 }
 
 fn list_cards(unit: Unit, paging: owned.Wanted<1000>) -> Page<Card> {
@@ -85,14 +110,16 @@ fn show_card(unit: Unit, serial: Serial) -> Card {
   error.found(db.one<Card>("select * from {access.own_cards(unit)} where serial = {serial}"))
 }
 
-fn correct(unit: Unit, edit tx: Tx, serial: Serial, answers: Answers) {
-  answers.check(unit.island())
+fn correct(unit: Unit, edit tx: Tx, serial: Serial, written: Answers) {
+  answers = written.checked(unit.island())
   own = access.cards_to_change(edit tx, unit)
   tx.must_change("""
     update {own}
     set arrived = {answers.arrived}, departed = {answers.departed},
       party_size = {answers.party_size}, home_country = {answers.home_country},
-      previous_port = {answers.previous_port}, next_port = {answers.next_port}
+      previous_port = {answers.previous_port}, next_port = {answers.next_port},
+      birth_year = {answers.birth_year},
+      arrived_by = {answers.arrived_by}, departed_by = {answers.departed_by}
     where serial = {serial}
     """)
 }

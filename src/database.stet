@@ -37,5 +37,17 @@ pub Migrations is db.Schema {
         create index card_by_cohort on card (home_country, party_size, arrived, departed)
         """,
     ),
+    // The saved cards have no details, so the checks needn't lock the table to read them.
+    db.step(
+      "add_card_details",
+      """
+        alter table card
+          add birth_year integer, add arrived_by text, add departed_by text,
+          add constraint birth_year_range
+            check (birth_year between 1800 and extract(year from arrived)) not valid,
+          add constraint passage_form
+            check (arrived_by ~ '^[A-Z0-9]\{1,16}$' and departed_by ~ '^[A-Z0-9]\{1,16}$') not valid
+        """,
+    ),
   ]
 }

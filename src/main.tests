@@ -1,6 +1,7 @@
 // These tests run the real server beside an empty database, on a simulated network and clock.
 import json
 import keys { FakeKeys }
+import sql
 import tasks
 import server/access_test { Customer }
 import server/db { Schema }
@@ -70,13 +71,17 @@ test "only the office hands out tokens, and a new token ends the last one" {
 // ## Cards
 
 fn answers_on(card: Card) -> json.Writer {
-  json.object()
+  var answers = json.object()
     .text("arrived", "{card.arrived}")
     .text("departed", "{card.departed}")
     .int("party_size", card.party_size)
     .text("home_country", card.home_country)
     .text("previous_port", card.previous_port)
     .text("next_port", card.next_port)
+  if card.birth_year is some(year) { answers = answers.int("birth_year", year) }
+  if card.arrived_by is some(code) { answers = answers.text("arrived_by", code) }
+  if card.departed_by is some(code) { answers = answers.text("departed_by", code) }
+  answers
 }
 
 fn batch_of(cards: [Card]) -> Text {
@@ -367,6 +372,115 @@ test "a stream of batches can't keep the office from replacing their token" {
   })
 }
 
+// ## Details
+
+// Adds `fields`, as they're written, to the last card of a batch or to a correction.
+fn adding(fields: Str, body: Str) -> Text {
+  (start, rest) = body.cut_last_text(`"next_port"`)
+  "{start}{fields},\"next_port\"{rest else panic("every card has a next port")}"
+}
+
+test "a detail is saved in one spelling, and a blank one is left out" {
+  with_server(() => {
+    antigua = add_unit("AG")
+    spellings = [
+      (`"birth_year":1800`, `,"birth_year":1800`),
+      (`"birth_year":2027`, `,"birth_year":2027`),
+      (`"birth_year":null`, ""),
+      (`"arrived_by":"li-521"`, `,"arrived_by":"LI521"`),
+      (`"departed_by":"jx 1"`, `,"departed_by":"JX1"`),
+      (`"arrived_by":" abcd-efgh - ijkl 0789 "`, `,"arrived_by":"ABCDEFGHIJKL0789"`),
+      (`"departed_by":null`, ""),
+      (`"departed_by":""`, ""),
+      (`"departed_by":" - "`, ""),
+    ]
+    _ = submit(antigua, [stay("US>AG>MS", 1, 3, "corrected")])
+    for at, (written, shown) in spellings {
+      card = stay("US>AG>MS", 1, 3, "{at}")
+      expect antigua.post("/cards", adding(written, batch_of([card]))).int_at("added") == 1
+      expect antigua.put("/cards/corrected", adding(written, answers_on(card).finish())).status()
+        == 204
+      for serial in [card.serial[..], "corrected"] {
+        expect antigua.get("/cards/{serial}").body.ends_with(`"next_port":"MS"` + shown + "}")
+      }
+    }
+  })
+}
+
+test "a bad detail refuses the whole batch, or the correction, and is named" {
+  with_server(() => {
+    antigua = add_unit("AG")
+    saved = stay("US>AG>MS", 1, 3, "saved")
+    _ = submit(antigua, [saved])
+
+    // The second card leaves in 2028, but its party can't have been born then.
+    cards = [stay("US>AG>MS", 1, 3, "a"), stay("US>AG>MS", 365, 366, "b")]
+    years = [
+      "60",
+      "1799",
+      "2028",
+      "-1960",
+      "1960.5",
+      `"1960"`,
+      `""`,
+      "true",
+      "99999999999999999999",
+    ]
+    codes = [`"LI/521"`, `"ABCDEFGHIJKLMNOPQ"`, `"LÍ521"`, `"LI\t521"`, `"LI\u0000"`, "521", "[]"]
+    for field in ["birth_year", "arrived_by", "departed_by"] {
+      for wrong in if field == "birth_year" { years[..] } else { codes[..] } {
+        written = "\"{field}\":{wrong}"
+        sent = antigua.post("/cards", adding(written, batch_of(cards)))
+        expect sent.status() == 400 and sent.text_at("field") == "cards[1].{field}"
+
+        corrected = antigua.put("/cards/saved", adding(written, answers_on(cards[1]).finish()))
+        expect corrected.status() == 400 and corrected.text_at("field") == field
+      }
+    }
+
+    expect antigua.get("/cards").json_at("items") == json.encode([saved])
+  })
+}
+
+test "a repeat has to have the same details, and a correction replaces all three" {
+  with_server(() => {
+    antigua = add_unit("AG")
+    blank = stay("US>AG>MS", 1, 3)
+    card = Card { ..copy blank, birth_year: 1960, departed_by: "JX1" }
+    _ = submit(antigua, [card])
+    respelled = batch_of([card]).replace("JX1", "J-x1")
+    expect antigua.post("/cards", respelled).body == `{"added":0,"already_had":1}`
+
+    others = [
+      Card { ..copy card, birth_year: 1961 },
+      Card { ..copy card, departed_by: "JX2" },
+      Card { ..copy card, arrived_by: "JX1" },
+      Card { ..copy card, birth_year: none },
+      Card { ..copy card, departed_by: none },
+      blank,
+    ]
+    for other in others { expect submit(antigua, [other]).status() == 409 }
+    for other in others {
+      expect correct(antigua, other).status() == 204
+      expect antigua.get("/cards").json_at("items") == json.encode([other])
+    }
+  })
+}
+
+test "a card that was saved before there were details has them blank" {
+  inserts: [Sql] = [
+    "insert into island (code, name) values ('AG', 'Antigua')",
+    "insert into card values ('AG', '1', '2027-01-01', '2027-01-03', 2, 'US', 'US', 'MS')",
+  ]
+  test_db.run(main, database.Migrations.steps[..4], inserts: inserts, () => {
+    antigua = replace_token("AG")
+    expect antigua.get("/cards/1").body
+      == `{"island":"AG","serial":"1","arrived":"2027-01-01","departed":"2027-01-03",`
+        + `"party_size":2,"home_country":"US","previous_port":"US","next_port":"MS"}`
+    expect submit(antigua, [stay("US>AG>MS", 1, 3)]).int_at("already_had") == 1
+  })
+}
+
 // ## Trips
 
 const january: Str = "from=2027-01-01&to=2027-01-31"
@@ -653,7 +767,13 @@ fn with_islands(scene: fn()) {
 fn set_up_island(name: Str) -> Customer {
   code = code_for(name)
   unit = replace_token(code)
-  cards = [1, 2].map(number => stay("US>{code}>MS", number, 5, "{name}-{number}"))
+  cards = [1, 2].map(number => Card {
+    ..stay("US>{code}>MS", number, 5, "{name}-{number}"),
+    birth_year: 1960,
+    arrived_by: "LI521",
+    departed_by: "JX1",
+  })
+
   _ = submit(unit, cards)
   _ = correct(unit, cards[0])
   _ = unit.get("/cards?after={unit.get("/cards?limit=1").text_at("next")}")
