@@ -28,7 +28,7 @@ type Entry =
 fn entry_of(trip: Trip) -> Entry {
   match trip.start {
     :outside => :gateway(trip.first().island)
-    :missing | :doubtful => :unresolved(trip.first().previous_port)
+    :missing | :mismatch | :doubtful => :unresolved(trip.first().previous_port)
   }
 }
 

@@ -4,12 +4,25 @@ part proofs/links
 import ./card { Card, Cohort }
 
 // The rule, as a unit would check it by hand. The party may have spent one night at sea.
-pub spec fn fits(earlier: Card, later: Card) -> Bool {
+pub spec fn fits_without_details(earlier: Card, later: Card) -> Bool {
   earlier.next_port == later.island
     and later.previous_port == earlier.island
     and earlier.party_size == later.party_size
     and earlier.home_country == later.home_country
     and 0 <= later.arrived.day_number() - earlier.departed.day_number() <= 1
+}
+
+spec fn details_differ(earlier: Card, later: Card) -> Bool {
+  (earlier.birth_year is some(year) and later.birth_year is some(other_year) and year != other_year)
+    or (earlier.departed_by is some(left) and later.arrived_by is some(came) and left != came)
+}
+
+pub spec fn disagree(earlier: Card, later: Card) -> Bool {
+  fits_without_details(earlier, later) and details_differ(earlier, later)
+}
+
+pub spec fn fits(earlier: Card, later: Card) -> Bool {
+  fits_without_details(earlier, later) and not details_differ(earlier, later)
 }
 
 pub spec fn are_sole_fits(cards: [Card], earlier: Int, later: Int) -> Bool {
@@ -72,6 +85,14 @@ pub fn arrival(card: Card) -> Crossing {
   }
 }
 
+// What one end of a card says of its journey and its party.
+data Side { crossing: Crossing, birth_year: Int?, passage: Text? }
+
+spec fn Side.allows(self, other: Side) -> Bool {
+  (@birth_year is none or other.birth_year is none or @birth_year == other.birth_year)
+    and (@passage is none or other.passage is none or @passage == other.passage)
+}
+
 // The cards that fit one end of a card. A card is named by its position in the list.
 pub type Fits = nobody | only(Size) | several
 
@@ -93,52 +114,129 @@ spec fn describes(found: Fits, count: Int, is_fit: fn(Int) -> Bool) -> Bool {
   }
 }
 
-fn index(crossings: [Crossing]) -> Map<Crossing, Fits> {
-  claim every wanted: Crossing {
-    describes(result.get(wanted) else :nobody, crossings.size, at => crossings[at] == wanted)
-  }
-
-  var found = Map<Crossing, Fits>()
-  for done, crossing in crossings {
-    found[crossing] = either(found.get(crossing) else :nobody, :only(done))
-  }
-
-  found
+// The cards on one side of a crossing. There may be thousands, so they're filed by each set of
+// details that the other side might give. Those with neither detail fit anyone, and aren't filed.
+data Crowd {
+  everyone: Fits = :nobody,
+  blank: Fits = :nobody,
+  by_year: Map<Int?, Fits> = Map(),
+  by_passage: Map<Text?, Fits> = Map(),
+  by_both: Map<(Int?, Text?), Fits> = Map(),
 }
 
-// For each of `sides`, finds the `others` that are on its day, or `shift` days from it.
-fn find_fits(sides: [Crossing], others: [Crossing], shift: Int) -> List<Fits> {
-  require shift != 0
+fn filed<K: Key>(files: Map<K, Fits>, key: K) -> Fits { files.get(key) else :nobody }
 
-  claim result.size == sides.size
-  claim every side in 0..sides.size {
-    describes(
-      result[side],
-      others.size,
-      at => others[at].leg == sides[side].leg
-        and (others[at].day == sides[side].day or others[at].day == sides[side].day + shift),
+fn file<K: Key + Copy + Owned>(edit files: Map<K, Fits>, key: K, at: Size) {
+  edit found = files.get_or_insert(key, :nobody)
+  found = either(found, :only(at))
+}
+
+fn Crowd.add(edit self, side: Side, at: Size) {
+  claim every wanted: Side {
+    @fitting(wanted)
+      == either((old self).fitting(wanted), if wanted.allows(side) { :only(at) } else { :nobody })
+  }
+
+  @everyone = either(@everyone, :only(at))
+  if side.birth_year is none and side.passage is none {
+    @blank = either(@blank, :only(at))
+  } else {
+    file(edit @by_year, side.birth_year, at)
+    file(edit @by_passage, side.passage, at)
+    file(edit @by_both, (side.birth_year, side.passage), at)
+  }
+}
+
+// For each detail that `side` gives, a card has to give the same or leave it blank.
+fn Crowd.fitting(self, side: Side) -> Fits {
+  (year, passage) = (side.birth_year, side.passage)
+  with_details = match (year is not none, passage is not none) {
+    (false, false) => return @everyone
+    (true, false) => either(filed(@by_year, year), filed(@by_year, none))
+    (false, true) => either(filed(@by_passage, passage), filed(@by_passage, none))
+    (true, true) => either(
+      filed(@by_both, (year, passage)),
+      either(filed(@by_both, (year, none)), filed(@by_both, (none, passage))),
     )
   }
 
-  found = index(others)
+  either(with_details, @blank)
+}
+
+fn index(sides: [Side]) -> Map<Crossing, Crowd> {
+  claim every wanted: Crossing {
+    result.has(wanted) == any side in sides { side.crossing == wanted }
+  }
+
+  claim every crossing, crowd in result {
+    every wanted: Side {
+      describes(
+        crowd.fitting(wanted),
+        sides.size,
+        at => sides[at].crossing == crossing and wanted.allows(sides[at]),
+      )
+    }
+  }
+
+  var crowds = Map<Crossing, Crowd>()
+  for done, side in sides {
+    crowds.get_or_insert(side.crossing, Crowd {}).add(side, done)
+  }
+
+  crowds
+}
+
+// `has_any` is true if some card would fit without details.
+data Candidates { fits: Fits, has_any: Bool }
+
+fn candidates_on(crowds: Map<Crossing, Crowd>, crossing: Crossing, side: Side) -> Candidates {
+  crowd = crowds.get(crossing) else return Candidates { fits: :nobody, has_any: false }
+  Candidates { fits: crowd.fitting(side), has_any: true }
+}
+
+spec fn Side.meets(self, other: Side, shift: Int) -> Bool {
+  other.crossing.leg == @crossing.leg
+    and (other.crossing.day == @crossing.day or other.crossing.day == @crossing.day + shift)
+}
+
+// For each of `sides`, finds the `others` that are on its day, or `shift` days from it.
+fn find_fits(sides: [Side], others: [Side], shift: Int) -> List<Candidates> {
+  require shift != 0
+
+  claim result.size == sides.size
+  claim every at, side in sides {
+    result[at].has_any == any other in others { side.meets(other, shift) }
+  }
+
+  claim every at, side in sides {
+    describes(
+      result[at].fits,
+      others.size,
+      other => side.meets(others[other], shift) and side.allows(others[other]),
+    )
+  }
+
+  crowds = index(others)
   sides.map(side => {
-    shifted = Crossing { leg: side.leg, day: side.day + shift }
-    either(found.get(side) else :nobody, found.get(shifted) else :nobody)
+    shifted = Crossing { leg: side.crossing.leg, day: side.crossing.day + shift }
+    (a, b) = (candidates_on(crowds, side.crossing, side), candidates_on(crowds, shifted, side))
+    Candidates { fits: either(a.fits, b.fits), has_any: a.has_any or b.has_any }
   })
 }
 
 // What lies at one end of a card.
 pub type Link =
-  | no_fit
+  | no_fit    // No card fits or disagrees.
+  | mismatch  // No card fits, but some card disagrees.
   | doubtful  // Some card fits, but one of the two has another fit.
   | sole(Size)
 
 pub data Links { previous: List<Link>, next: List<Link> }
 
-fn settle(forward: [Fits], backward: [Fits]) -> List<Link> {
-  forward.map(found => match found {
-    :nobody => Link.no_fit
-    :only(other) => if backward[other] is :only(_) { :sole(other) } else { :doubtful }
+fn settle(forward: [Candidates], backward: [Candidates]) -> List<Link> {
+  forward.map(found => match found.fits {
+    :nobody => if found.has_any { Link.mismatch } else { :no_fit }
+    :only(other) => if backward[other].fits is :only(_) { :sole(other) } else { :doubtful }
     :several => :doubtful
   })
 }
@@ -159,17 +257,34 @@ pub fn link(cards: [Card]) -> Links {
 
   // No doubt is hidden.
   claim every at in 0..cards.size {
-    (result.next[at] == :no_fit)
+    (result.next[at] is :no_fit | :mismatch)
       == every other in 0..cards.size { not fits(cards[at], cards[other]) }
   }
 
   claim every at in 0..cards.size {
-    (result.previous[at] == :no_fit)
+    (result.previous[at] is :no_fit | :mismatch)
       == every other in 0..cards.size { not fits(cards[other], cards[at]) }
   }
 
-  departures = cards.map(card => departure(card))
-  arrivals = cards.map(card => arrival(card))
+  // Nor is a mismatch.
+  claim every at in 0..cards.size {
+    (result.next[at] == :no_fit)
+      == every other in 0..cards.size { not fits_without_details(cards[at], cards[other]) }
+  }
+
+  claim every at in 0..cards.size {
+    (result.previous[at] == :no_fit)
+      == every other in 0..cards.size { not fits_without_details(cards[other], cards[at]) }
+  }
+
+  departures = cards.map(card => {
+    Side { crossing: departure(card), birth_year: card.birth_year, passage: card.departed_by }
+  })
+
+  arrivals = cards.map(card => {
+    Side { crossing: arrival(card), birth_year: card.birth_year, passage: card.arrived_by }
+  })
+
   after = find_fits(departures, arrivals, 1)
   before = find_fits(arrivals, departures, -1)
   Links { previous: settle(before, after), next: settle(after, before) }

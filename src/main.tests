@@ -11,7 +11,7 @@ import server/two_worlds
 import ./card { Card }
 import ./model
 import ./period { Period }
-import ./samples { crowd, day, stay }
+import ./samples { born, crowd, day, stay, with_details }
 import ./trips { End, Trip }
 import ./report
 
@@ -713,6 +713,26 @@ test "a rival is seen on any day before or after the period, even after the long
   })
 }
 
+test "a card that disagrees is seen on any day before or after the period" {
+  var cards = List<Card>()
+  for gap in 1..=95 {
+    stays = [
+      born(1906, stay("US>AG>MS", -gap - 367, -gap - 1)),
+      born(1960, stay("AG>MS>KN", -gap, 0)),
+      born(1960, stay("MS>KN>BB", 0, gap)),
+      born(1906, stay("KN>BB>US", gap + 1, gap + 367)),
+    ]
+    cards.append(in_cohort(stays, "CA", gap))
+  }
+
+  all_trips = model.trips_with_ends(cards, samples.islands())
+  expect all_trips.count(trip => trip.start == :mismatch and trip.end == :mismatch) == 95
+  with_server(() => {
+    send_all(cards)
+    expect_trips_of(all_trips, 0, 0)
+  })
+}
+
 test "a cohort is found by a card on either of the period's dates, and keeps to its own cards" {
   var cards = List<Card>()
   for arrived in 1..=5 {
@@ -735,12 +755,13 @@ test "any period's trips and report are those of the plain version" (seed: u64) 
 
   // Stretching the calendar puts the ends of stays on and around the windows' edges.
   stretch = [1, 29, 30, 31, 90][Int(seed % 5)]
-  cards = crowd(seed, 12).map(card => Card {
+  blank = crowd(seed, 12).map(card => Card {
     ..card,
     arrived: day(card.arrived.day * stretch + Int(card.nights() == 1)),
     departed: day(card.departed.day * stretch),
   })
 
+  cards = blank + in_cohort(with_details(seed, blank), "GB", 2)
   all_trips = model.trips_with_ends(cards, samples.islands())
   with_server(() => {
     send_all(cards)

@@ -3,12 +3,24 @@ import time
 import ./card { Card }
 import ./trips as chained { End, Trip }
 
-pub fn fits(earlier: Card, later: Card) -> Bool {
+pub fn would_fit(earlier: Card, later: Card) -> Bool {
   earlier.next_port == later.island
     and later.previous_port == earlier.island
     and earlier.party_size == later.party_size
     and earlier.home_country == later.home_country
     and time.days_between(earlier.departed, later.arrived) is 0 | 1
+}
+
+pub fn disagree(earlier: Card, later: Card) -> Bool {
+  if not would_fit(earlier, later) { return false }
+  gives_years = earlier.birth_year is not none and later.birth_year is not none
+  gives_passages = earlier.departed_by is not none and later.arrived_by is not none
+  (gives_years and earlier.birth_year != later.birth_year)
+    or (gives_passages and earlier.departed_by != later.arrived_by)
+}
+
+pub fn fits(earlier: Card, later: Card) -> Bool {
+  would_fit(earlier, later) and not disagree(earlier, later)
 }
 
 fn sole_next(cards: [Card], card: Card) -> Card? {
@@ -33,8 +45,10 @@ pub fn trips(cards: [Card]) -> List<List<Card>> {
   tails.filter(tail => not tails.any(other => other[1..].has(tail[0])))
 }
 
-fn end_at(port: Str, card: Card, has_fit: Bool, islands: Set<Text>) -> End {
-  if has_fit { return :doubtful }
+// `pairs` has `card` with each of the cards, in the order in which they'd be joined.
+fn end_at(port: Str, card: Card, pairs: [(Card, Card)], islands: Set<Text>) -> End {
+  if pairs.any(((earlier, later)) => fits(earlier, later)) { return :doubtful }
+  if pairs.any(((earlier, later)) => disagree(earlier, later)) { return :mismatch }
   if islands.has(port) and not port.starts_with(card.home_country) { :missing } else { :outside }
 }
 
@@ -44,8 +58,8 @@ pub fn trips_with_ends(cards: [Card], islands: Set<Text>) -> List<Trip> {
     (first, last) = (stays[0], stays[stays.size - 1])
     Trip {
       cards: stays,
-      start: end_at(first.previous_port, first, cards.any(other => fits(other, first)), islands),
-      end: end_at(last.next_port, last, cards.any(other => fits(last, other)), islands),
+      start: end_at(first.previous_port, first, cards.map(other => (other, first)), islands),
+      end: end_at(last.next_port, last, cards.map(other => (last, other)), islands),
     }
   })
 }

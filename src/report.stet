@@ -24,13 +24,23 @@ pub data Report {
 
 pub Report is Json
 
-// Each trip is in one of these. A trip with both kinds of open end is among the doubtful ones.
-pub data TripCounts { complete: Int, with_doubtful_link: Int, with_missing_card: Int }
+// Each trip is in one of these. One with two kinds of open end is in the first that applies.
+pub data TripCounts {
+  complete: Int,
+  with_doubtful_link: Int,
+  with_mismatch: Int,
+  with_missing_card: Int,
+}
 
 spec fn TripCounts.are_those_of(self, found: [Trip]) -> Bool {
-  @complete + @with_doubtful_link + @with_missing_card == found.size
+  @complete + @with_doubtful_link + @with_mismatch + @with_missing_card == found.size
     and @complete == found.count(trip => trip.start == :outside and trip.end == :outside)
     and @with_doubtful_link == found.count(trip => trip.start == :doubtful or trip.end == :doubtful)
+    and @with_mismatch == found.count(trip => {
+      (trip.start == :mismatch or trip.end == :mismatch)
+        and trip.start != :doubtful
+        and trip.end != :doubtful
+    })
 }
 
 // What an island's own figures would show.
@@ -99,16 +109,17 @@ pub fn build(found: [Trip], period: Period, islands: Set<Text>, max_circuits: Si
 fn count_trips(found: [Trip]) -> TripCounts {
   claim result.are_those_of(found)
 
-  var complete = 0, with_doubtful_link = 0, with_missing_card = 0
+  var complete = 0, with_doubtful_link = 0, with_mismatch = 0, with_missing_card = 0
   for trip in found {
     match (trip.start, trip.end) {
       (:outside, :outside) => complete += 1
       (:doubtful, _) | (_, :doubtful) => with_doubtful_link += 1
+      (:mismatch, _) | (_, :mismatch) => with_mismatch += 1
       (:missing, _) | (_, :missing) => with_missing_card += 1
     }
   }
 
-  TripCounts { complete, with_doubtful_link, with_missing_card }
+  TripCounts { complete, with_doubtful_link, with_mismatch, with_missing_card }
 }
 
 // Each island has its own of `cards`, and together they have them all.

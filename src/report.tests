@@ -1,4 +1,4 @@
-import ./samples { crowd, day, islands, stay }
+import ./samples { born, crowd, day, islands, stay }
 
 fn report_on(cards: [Card], from: Int = 1, to: Int = 100) -> Report {
   period = Period { from: day(from), to: day(to) }
@@ -22,7 +22,28 @@ test "each trip is counted by how it ends" {
     stay("AG>MS>US", 5, 7),
   ]
   expect report_on(cards).trips
-    == TripCounts { complete: 1, with_doubtful_link: 3, with_missing_card: 2 }
+    == TripCounts { complete: 1, with_doubtful_link: 3, with_mismatch: 0, with_missing_card: 2 }
+}
+
+test "a trip with two kinds of open end counts as doubtful first, and then as a mismatch" {
+  cards = [
+    stay("US>BB>AG", 1, 1),
+    stay("US>BB>AG", 1, 2),
+    born(1960, stay("BB>AG>MS", 2, 5)),
+    born(1906, stay("AG>MS>KN", 5, 6)),
+  ]
+  expect report_on(cards).trips
+    == TripCounts { complete: 0, with_doubtful_link: 3, with_mismatch: 1, with_missing_card: 0 }
+}
+
+test "a trip with a mismatch is no circuit, and has no certain gateway after it" {
+  made = report_on([
+    born(1960, stay("US>AG>MS", 1, 3)),
+    born(1906, stay("AG>MS>KN", 3, 8)),
+    stay("MS>KN>US", 8, 9),
+  ])
+  expect made.circuits.is_empty() and made.gateways.all(gateway => gateway.nights_elsewhere == 0)
+  expect made.gateways.map(gateway => gateway.unresolved_nights_elsewhere) == [12, 0, 0, 0]
 }
 
 test "a circuit shows all of its nights, whichever of its stays the period has" {

@@ -1,7 +1,7 @@
 // Cards for tests.
 import random
 import time { Date }
-import ./card { Card, Day }
+import ./card { BirthYear, Card, Day, Passage }
 
 // Day 1 is the first of January 2027.
 pub fn day(number: Int) -> Day {
@@ -44,3 +44,18 @@ pub fn crowd(seed: u64, count: Int) -> List<Card> {
 
   cards
 }
+
+// The same cards with details from so few values that they often agree, disagree or are blank.
+pub fn with_details(seed: u64, cards: [Card]) -> List<Card> {
+  var rng = random.new(~seed)
+  years: List<BirthYear?> = [none, 1960, 1985]
+  passages: List<Passage?> = [none, "JX1", "JX2"]
+  cards.map(card => Card {
+    ..card,
+    birth_year: years[rng.below(3)],
+    arrived_by: passages[rng.below(3)],
+    departed_by: passages[rng.below(3)],
+  })
+}
+
+pub fn born(year: BirthYear, card: Card) -> Card { Card { ..card, birth_year: year } }

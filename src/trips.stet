@@ -3,13 +3,14 @@ part proofs/trips
 
 import json { Json }
 import ./card { Card }
-import ./links { Link, Links, are_sole_fits, fits, is_in_circle, is_link }
+import ./links { Link, Links, are_sole_fits, disagree, fits, is_in_circle, is_link }
 import ./places
 
 // What's known of the time before a trip's first card, or after its last.
 pub type End =
   | outside   // The port is at home, or isn't on an island that takes part.
-  | missing   // The port is on an island that takes part, but no card there fits.
+  | missing   // The port is on an island that takes part, but no card there fits or disagrees.
+  | mismatch  // No card fits, but some card disagrees, wherever the port is.
   | doubtful  // Some card fits, but the link was left open.
 
 pub End is Json
@@ -30,8 +31,15 @@ pub fn Trip.nights(self) -> Int {
   @cards.sum(card => card.nights())
 }
 
-spec fn end_for(port: Str, home_country: Str, has_fit: Bool, islands: Set<Text>) -> End {
+spec fn end_for(
+  port: Str,
+  home_country: Str,
+  has_fit: Bool,
+  has_disagreement: Bool,
+  islands: Set<Text>,
+) -> End {
   if has_fit { return :doubtful }
+  if has_disagreement { return :mismatch }
   if islands.has(port) and places.country_of(port) != home_country { :missing } else { :outside }
 }
 
@@ -42,10 +50,16 @@ pub spec fn Trip.has_ends_from(self, cards: [Card], islands: Set<Text>) -> Bool 
     first.previous_port,
     first.home_country,
     cards.any(other => fits(other, first)),
+    cards.any(other => disagree(other, first)),
     islands,
   )
-    and @end
-      == end_for(last.next_port, first.home_country, cards.any(other => fits(last, other)), islands)
+    and @end == end_for(
+      last.next_port,
+      first.home_country,
+      cards.any(other => fits(last, other)),
+      cards.any(other => disagree(last, other)),
+      islands,
+    )
 }
 
 // True if links join the trip's cards, and none leads on from either end.
@@ -190,6 +204,7 @@ fn paths(linked: Links) -> List<List<Size>> {
 
 // A resident fills in no card at home, so none is missing there.
 fn end_at(port: Str, home_country: Str, link: Link, islands: Set<Text>) -> End {
+  if link == :mismatch { return :mismatch }
   if link != :no_fit { return :doubtful }
   if islands.has(port) and places.country_of(port) != home_country { :missing } else { :outside }
 }
@@ -236,6 +251,17 @@ pub fn chain(cards: [Card], islands: Set<Text>) -> List<Trip> {
 
   claim every trip in result {
     (trip.end == :doubtful) == any other in cards { fits(trip.last(), other) }
+  }
+
+  // It's marked as a mismatch exactly when no card fits it, and some card disagrees.
+  claim every trip in result {
+    (trip.start == :mismatch)
+      == (trip.start != :doubtful and any other in cards { disagree(other, trip.first()) })
+  }
+
+  claim every trip in result {
+    (trip.end == :mismatch)
+      == (trip.end != :doubtful and any other in cards { disagree(trip.last(), other) })
   }
 
   // Nobody is in two places on one night.

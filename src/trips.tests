@@ -1,5 +1,5 @@
 import ./model
-import ./samples { crowd, islands, stay }
+import ./samples { born, crowd, islands, stay, with_details }
 
 test "cards in any order are followed into one complete trip" {
   cards: List<Card> = [stay("US>AG>MS", 1, 1), stay("AG>MS>KN", 1, 5), stay("MS>KN>US", 6, 9)]
@@ -30,14 +30,32 @@ test "two day visits on one date are linked, unless they go in a circle" {
     == [(:doubtful, :doubtful), (:doubtful, :doubtful)]
 }
 
+test "a mismatch comes before a missing card, and before a port at home" {
+  home_country = each("US", "AG", "MS")
+  cards = [born(1960, stay("US>AG>MS", 1, 3)), born(1906, stay("AG>MS>US", 3, 8))]
+  trips = chain(cards.map(card => Card { ..card, home_country }), islands())
+  expect trips.map(trip => (trip.start, trip.end)) == [(:outside, :mismatch), (:mismatch, :outside)]
+}
+
+test "a blank card joins two that give different years" {
+  cards: List<Card> = [
+    born(1960, stay("US>AG>MS", 1, 3)),
+    stay("AG>MS>AG", 3, 5),
+    born(1985, stay("MS>AG>US", 5, 6)),
+  ]
+  expect chain(cards, islands()) == [Trip { cards, start: :outside, end: :outside }]
+}
+
 test "no cards make no trips" { expect chain([], islands()).is_empty() }
 
 test "the trips are the plain version's, whatever order the cards are in" (seed: u64) {
   for count in 1..=12 {
-    cards = crowd(seed +% u64(count), count)
-    trips = chain(cards, islands())
-    expected = model.trips_with_ends(cards, islands())
-    expect trips.size == expected.size and expected.all(trip => trips.has(trip))
-    expect chain(cards.reversed(), islands()).all(trip => trips.has(trip))
+    blank = crowd(seed +% u64(count), count)
+    for cards in [with_details(seed, blank), blank] {
+      trips = chain(cards, islands())
+      expected = model.trips_with_ends(cards, islands())
+      expect trips.size == expected.size and expected.all(trip => trips.has(trip))
+      expect chain(cards.reversed(), islands()).all(trip => trips.has(trip))
+    }
   }
 }
