@@ -64,23 +64,24 @@ pub fn trips_with_ends(cards: [Card], islands: Set<Text>) -> List<Trip> {
   })
 }
 
-// Tries every way of giving each card a next card, or none, and returns the fewest
-// people that could have filled in all the cards. `next` has the choices made for earlier cards.
-pub fn fewest_people(cards: [Card], next: [Int?] = []) -> Int {
+// Tries every way of giving each run of cards a next run, or none, ignoring details, and returns
+// the fewest people that could have filled them all in. `next` has the choices for earlier runs.
+pub fn fewest_people(runs: [List<Card>], next: [Int?] = []) -> Int {
   at = next.size
-  if at == cards.size {
+  if at == runs.size {
     var people = 0
-    for last, card in cards {
-      if next[last] is none { people += card.party_size }
+    for last, run in runs {
+      if next[last] is none { people += run[0].party_size }
     }
 
     return people
   }
 
-  var fewest = fewest_people(cards, next + [none])
-  for later, card in cards {
-    if fits(cards[at], card) and not next.has(later) and not leads_to(next, later, at) {
-      fewest = min(fewest, fewest_people(cards, next + [some(later)]))
+  card = runs[at][runs[at].size - 1]
+  var fewest = fewest_people(runs, next + [none])
+  for later, run in runs {
+    if would_fit(card, run[0]) and not next.has(later) and not leads_to(next, later, at) {
+      fewest = min(fewest, fewest_people(runs, next + [some(later)]))
     }
   }
 

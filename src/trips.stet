@@ -15,6 +15,9 @@ pub type End =
 
 pub End is Json
 
+// True if some card would fit there without details, any of which may be a slip of the pen.
+pub fn End.could_join(self) -> Bool { self is :doubtful | :mismatch }
+
 pub data Trip { cards: List<Card>, start: End, end: End } where not cards.is_empty()
 
 pub fn Trip.first(self) -> read Card { @cards[0] }

@@ -3,14 +3,15 @@ part proofs/pairs, proofs/visitors
 
 import json { Json }
 import ./card { Card, Cohort }
-import ./links { Leg, fits }
+import ./links { Leg, fits_without_details }
 import ./period { Period }
 import ./trips { Trip }
 
 pub data Range { low: Int, high: Int }
 pub Range is Json
 
-// One way of settling the doubtful links. It lists the trips that each party made, in order.
+// One way of joining the trips at their open ends, whatever the details say. It lists the trips
+// that each party made, in order.
 pub spec data Settling { parties: List<List<Trip>> }
 
 pub spec fn Settling.settles(self, found: [Trip]) -> Bool {
@@ -19,8 +20,9 @@ pub spec fn Settling.settles(self, found: [Trip]) -> Bool {
 }
 
 spec fn could_be_one_party(party: [Trip]) -> Bool {
-  party.size > 0
-    and every step in 1..party.size { fits(party[step - 1].last(), party[step].first()) }
+  party.size > 0 and every step in 1..party.size {
+    fits_without_details(party[step - 1].last(), party[step].first())
+  }
 }
 
 pub spec fn Settling.people(self) -> Int {
@@ -34,16 +36,16 @@ pub spec fn Range.covers(self, found: [Trip]) -> Bool {
   }
 }
 
-// It counts nobody only if nobody came, and is one number if no link is in doubt.
+// It counts nobody only if nobody came, and is one number if no end is doubtful or mismatched.
 pub spec fn Range.is_sensible_for(self, found: [Trip]) -> Bool {
   @high == found.sum(trip => trip.first().party_size)
     and 0 <= @low <= @high
     and (@low == 0) == found.is_empty()
-    and (@low == @high or any trip in found { trip.end == :doubtful })
+    and (@low == @high or any trip in found { trip.end is :doubtful | :mismatch })
 }
 
 // Each of `found` has an arrival in `period`. The high end takes every trip for a different party.
-// The low end joins as many trips at their doubtful links as can be joined at once.
+// The low end joins as many trips at their doubtful and mismatched ends as can be joined at once.
 pub fn count(found: [Trip], period: Period) -> Range {
   claim result.is_sensible_for(found)
   claim if are_well_marked(found, period) { result.covers(found) }
@@ -62,7 +64,7 @@ pub fn count(found: [Trip], period: Period) -> Range {
   range
 }
 
-// Each cohort's number of trips, and the days of the doubtful ends on each leg.
+// Each cohort's number of trips, and the days of the ends that could join on each leg.
 data Tally {
   trips: Map<Cohort, Int> = Map(),
   departures: Map<Leg, List<Int>> = Map(),
@@ -81,12 +83,12 @@ fn tally_of(found: [Trip], period: Period) -> Tally {
     tally.trips.increment(trip.first().cohort())
 
     // A link to a card outside the period can't join two of the period's arrivals.
-    if trip.end == :doubtful and period.has(trip.last()) {
+    if trip.end.could_join() and period.has(trip.last()) {
       crossing = links.departure(trip.last())
       tally.departures.get_or_insert(crossing.leg, []).push(crossing.day)
     }
 
-    if trip.start == :doubtful and period.has(trip.first()) {
+    if trip.start.could_join() and period.has(trip.first()) {
       crossing = links.arrival(trip.first())
       tally.arrivals.get_or_insert(crossing.leg, []).push(crossing.day)
     }

@@ -1,7 +1,7 @@
 import random
 import ./card { Card }
 import ./model
-import ./samples { crowd, day, islands, stay }
+import ./samples { born, crowd, day, islands, stay, with_details }
 
 fn visitors_in(cards: [Card], from: Int = 1, to: Int = 100) -> Range {
   period = Period { from: day(from), to: day(to) }
@@ -40,33 +40,57 @@ test "day visits that go in a circle are still somebody's" {
   expect visitors_in([stay("MS>AG>MS", 1, 1), stay("AG>MS>AG", 1, 1)]) == Range { low: 2, high: 4 }
 }
 
+test "a mismatch makes a range, unless the other card is linked or outside the period" {
+  cards: List<Card> = [born(1960, stay("US>AG>MS", 1, 3)), born(1906, stay("AG>MS>US", 3, 8))]
+  expect visitors_in(cards) == Range { low: 2, high: 4 }
+  expect visitors_in(cards, 2, 9) == Range { low: 2, high: 2 }
+  expect visitors_in(cards + [born(1960, stay("AG>MS>US", 3, 8))]) == Range { low: 4, high: 4 }
+}
+
+// Only a circle lets the low end fall short, and that takes two day visits that would fit.
+fn may_have_circle(cards: [Card]) -> Bool {
+  day_visits = cards.filter(card => card.arrived == card.departed)
+  day_visits.any(a => day_visits.any(b => a.arrived == b.arrived and model.would_fit(a, b)))
+}
+
 test "the low end is the fewest people who could have filled in the period's cards" (seed: u64) {
   for size in 1..=9 {
     cards = crowd(seed +% u64(size), size)
     for (from, to) in [(1, 9), (2, 3)] {
       counted = cards.filter(card => day(from) <= card.arrived <= day(to))
-      (range, fewest) = (visitors_in(cards, from, to), model.fewest_people(counted))
+      range = visitors_in(cards, from, to)
+      fewest = model.fewest_people(counted.map(card => [card]))
       expect range.low <= fewest <= range.high <= counted.sum(card => card.party_size)
+      if not may_have_circle(counted) { expect range.low == fewest }
+    }
+  }
+}
 
-      // Only a circle lets it fall short, and that takes two day visits that fit.
-      day_visits = counted.filter(card => card.arrived == card.departed)
-      if not day_visits.any(a => day_visits.any(b => a.arrived == b.arrived and model.fits(a, b))) {
-        expect range.low == fewest
-      }
+test "with details, the low end is the fewest people who could have made the trips" (seed: u64) {
+  for size in 1..=9 {
+    cards = with_details(seed, crowd(seed +% u64(size), size))
+    for (from, to) in [(1, 9), (2, 3)] {
+      counted = cards.filter(card => day(from) <= card.arrived <= day(to))
+      runs = model.trips(cards).filter(run => run.any(card => counted.has(card)))
+      (range, fewest) = (visitors_in(cards, from, to), model.fewest_people(runs))
+      expect range.low <= fewest and range.high == runs.sum(run => run[0].party_size)
+      if not may_have_circle(counted) { expect range.low == fewest }
     }
   }
 }
 
 test "the range has the true number of travelers" (seed: u64) {
-  var rng = random.new(seed), cards = List<Card>(), people = 0
+  var rng = random.new(seed), cards = List<Card>(), detailed = List<Card>(), people = 0
   ports = ["AG", "BB", "KN", "MS"]
   for _ in 0..rng.below(60) {
     var previous = "US", island = rng.below(4), arrived = 1 + rng.below(20), is_counted = false
-    party_size = 1 + rng.below(2)
+    (party_size, birth_year) = (1 + rng.below(2), 1960 + rng.below(3))
     for stops_left in reverse 0..1 + rng.below(5) {
       (next, departed) = ((island + 1 + rng.below(3)) % 4, arrived + rng.below(4))
       route = "{previous}>{ports[island]}>{if stops_left == 0 { "US" } else { ports[next] }}"
-      cards.push(Card { ..stay(route, arrived, departed), party_size })
+      card = Card { ..stay(route, arrived, departed), party_size }
+      detailed.push(if rng.below(4) == 0 { card } else { born(birth_year, card) })
+      cards.push(card)
       if 5 <= arrived <= 15 { is_counted = true }
       previous = ports[island]
       island = next
@@ -76,6 +100,7 @@ test "the range has the true number of travelers" (seed: u64) {
     if is_counted { people += party_size }
   }
 
-  range = visitors_in(cards, 5, 15)
-  expect range.low <= people <= range.high
+  for range in [visitors_in(cards, 5, 15), visitors_in(detailed, 5, 15)] {
+    expect range.low <= people <= range.high
+  }
 }

@@ -1,6 +1,6 @@
-// Why the range covers every way of settling the doubtful links. A settling's joins on one leg are
-// a pairing of that leg's days, so there are no more of them than `most_pairs` finds. A cohort has
-// a party for each of its trips, less one for each join.
+// Why the range covers every way of joining the trips. A settling's joins on one leg are a pairing
+// of that leg's days, so there are no more of them than `most_pairs` finds. A cohort has a party
+// for each of its trips, less one for each join.
 part of visitors
 
 // ## What the tally holds
@@ -10,7 +10,7 @@ spec fn trips_in(found: [Trip], cohort: Cohort) -> Int {
 }
 
 spec fn leaves_by(trip: Trip, leg: Leg, period: Period) -> Bool {
-  trip.end == :doubtful
+  trip.end.could_join()
     and period.has(trip.last())
     and trip.last().is_in(leg.cohort)
     and trip.last().island == leg.from
@@ -18,7 +18,7 @@ spec fn leaves_by(trip: Trip, leg: Leg, period: Period) -> Bool {
 }
 
 spec fn comes_by(trip: Trip, leg: Leg, period: Period) -> Bool {
-  trip.start == :doubtful
+  trip.start.could_join()
     and period.has(trip.first())
     and trip.first().is_in(leg.cohort)
     and trip.first().previous_port == leg.from
@@ -126,11 +126,11 @@ proof fn low_is_in_bounds(tally: Tally, found: [Trip], period: Period) {
   require tally.is_of(found, period)
 
   claim 0 <= tally.low_end() <= people_in(found) and (tally.low_end() == 0) == found.is_empty()
-  claim if every trip in found { trip.end != :doubtful } { tally.low_end() == people_in(found) }
+  claim if every trip in found { not trip.end.could_join() } { tally.low_end() == people_in(found) }
 
   cohorts = tally.trips.keys()
   low_is_at_most(tally, found)
-  if every trip in found { trip.end != :doubtful } {
+  if every trip in found { not trip.end.could_join() } {
     prove every leg in tally.departures.keys() { tally.pairs_on(leg) == 0 } by {
       prove days_left(found, leg, period).size == 0
     }
@@ -142,21 +142,23 @@ proof fn low_is_in_bounds(tally: Tally, found: [Trip], period: Period) {
 
 // ## A settling
 
-// True if each trip keeps to one cohort, and the tally leaves out no end that fits another trip.
+// True if each trip keeps to one cohort, and the tally leaves out no end that could join another.
 pub spec fn are_well_marked(found: [Trip], period: Period) -> Bool {
   every earlier in found {
     earlier.last().is_in(earlier.first().cohort()) and every later in found {
-      if fits(earlier.last(), later.first()) { is_open_join(earlier, later, period) }
+      if fits_without_details(earlier.last(), later.first()) {
+        is_open_join(earlier, later, period)
+      }
     }
   }
 }
 
 spec fn is_open_join(earlier: Trip, later: Trip, period: Period) -> Bool {
-  fits(earlier.last(), later.first())
+  fits_without_details(earlier.last(), later.first())
     and earlier.last().is_in(earlier.first().cohort())
-    and earlier.end == :doubtful
+    and earlier.end.could_join()
     and period.has(earlier.last())
-    and later.start == :doubtful
+    and later.start.could_join()
     and period.has(later.first())
 }
 
@@ -420,7 +422,9 @@ pub proof fn trips_are_well_marked(
   prove every trip in found { spans(trip, period) } by { trip_spans_period(trip, period, cards) }
   prove every earlier in found {
     every later in found {
-      if fits(earlier.last(), later.first()) { is_open_join(earlier, later, period) }
+      if fits_without_details(earlier.last(), later.first()) {
+        is_open_join(earlier, later, period)
+      }
     }
   } by {
     prove cards.has(earlier.last()) and cards.has(later.first())
