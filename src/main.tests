@@ -605,6 +605,57 @@ test "a report that's read during writes adds up" {
   })
 }
 
+// ## Open cards
+
+// Each open card's serial and sides, as in "a linked missing", from every page.
+fn open_cards_of(unit: TestClient, dates: Str = january, limit: Int = 1000) -> List<Text> {
+  var found = List<Text>(), after = ""
+  loop {
+    page = json.parse(unit.get("/open-cards?{dates}&limit={limit}&after={after}").body)
+    for item in page.at("items").items() {
+      serial = item.at("card").at("serial").text()
+      found.push("{serial} {item.at("before").text()} {item.at("after").text()}")
+    }
+
+    after = page.at("next").opt_text() else return found
+  }
+}
+
+test "a unit's open cards are listed once, by arrival and then serial, however they're paged" {
+  with_server(() => {
+    (antigua, montserrat) = (add_unit("AG"), add_unit("MS"))
+    first = born(1960, stay("US>AG>MS", 1, 3, "z"))
+    _ = submit(antigua, [
+      stay("MS>AG>US", 31, 40, "a"),
+      stay("US>AG>MS", 9, 9, "d"),
+      stay("US>AG>US", 9, 9, "c"),
+      stay("MS>AG>MS", 9, 20, "b"),
+      first,
+      stay("US>AG>MS", 0, 15, "early"),
+      stay("US>AG>MS", 32, 33, "late"),
+    ])
+    _ = submit(montserrat, [born(1906, stay("AG>MS>US", 3, 8, "theirs"))])
+    for limit in [1, 2, 1000] {
+      expect open_cards_of(antigua, january, limit)
+        == ["z outside mismatch", "b missing missing", "d outside missing", "a missing outside"]
+    }
+
+    expect antigua.get("/open-cards?{january}").json_at("items.0")
+      == `{"card":` + json.encode(first) + `,"before":"outside","after":"mismatch"}`
+    expect open_cards_of(antigua, "from=2030-01-01&to=2030-01-01").is_empty()
+  })
+}
+
+test "only a unit has open cards, for a period that makes sense" {
+  with_server(() => {
+    antigua = add_unit("AG")
+    expect office().get("/open-cards?{january}").status() == 403
+    expect anonymous().get("/open-cards?{january}").status() == 401
+    expect antigua.get("/open-cards").status() == 400
+    expect antigua.get("/open-cards?from=2027-02-01&to=2027-01-31").status() == 400
+  })
+}
+
 // ## A busy server
 
 // Each cohort is a query, so with these cards January's trips take 40 seconds to read.
@@ -625,6 +676,23 @@ test "a unit that asks for many reports at once doesn't keep another from sendin
         expect submit(montserrat, [stay("AG>MS>US", 5, 9)]).status() == 200
       },
       () => tasks.map_index(20, _ => antigua.get("/report?{january}")),
+    )
+  })
+}
+
+test "a unit that floods its open cards doesn't keep another from writing, or from its report" {
+  set_time_limit(2m)
+  with_server(() => {
+    (antigua, montserrat) = (add_unit("AG"), add_unit("MS"))
+    make_january_slow(antigua)
+    _ = tasks.all(
+      () => {
+        _ = tasks.sleep(10s)
+        sent = submit(montserrat, [stay("US>MS>US", 40, 41)])
+        report = montserrat.with_timeout(20s).get("/report?from={day(40)}&to={day(40)}")
+        expect sent.end is :status(200) and report.end is :status(200)
+      },
+      () => tasks.map_index(20, _ => antigua.get("/open-cards?{january}")),
     )
   })
 }
@@ -678,6 +746,15 @@ fn expect_trips_of(all_trips: [Trip], from: Int, to: Int) {
 
   made = report.build(expected, Period { from: day(from), to: day(to) }, samples.islands(), 20)
   expect office().get("/report?{dates}").body == json.encode(made)
+
+  for code in samples.islands() {
+    own = expected
+      .flat_map(trip => trip.cards)
+      .filter(card => card.island == code and day(from) <= card.arrived <= day(to))
+      .sorted_by(card => (card.arrived, card.serial[..]))
+    expect open_cards_of(replace_token(code), dates) == model.open_cards(own, all_trips)
+      .map(((card, before, after)) => "{card.serial} {before} {after}")
+  }
 }
 
 fn in_cohort(cards: [Card], home_country: Str, party_size: Int) -> List<Card> {
@@ -750,7 +827,7 @@ test "a cohort is found by a card on either of the period's dates, and keeps to 
   })
 }
 
-test "any period's trips and report are those of the plain version" (seed: u64) {
+test "any period's trips, report and open cards are those of the plain version" (seed: u64) {
   set_time_limit(2m)
 
   // Stretching the calendar puts the ends of stays on and around the windows' edges.
@@ -780,6 +857,7 @@ fn code_for(name: Str) -> Text {
 // These are registered before the set-up, so that the last thing it does is register another.
 fn with_islands(scene: fn()) {
   with_server(() => {
+    expect add_island(office(), "MS").status() == 201  // So the cards that name it are open.
     for name in access_test.names { expect add_island(office(), code_for(name)).status() == 201 }
     scene()
   })
@@ -800,6 +878,9 @@ fn set_up_island(name: Str) -> Customer {
   _ = unit.get("/cards?after={unit.get("/cards?limit=1").text_at("next")}")
   _ = office().get("/trips?{january}")
   _ = unit.get("/report?{january}")
+  _ = unit.get(
+    "/open-cards?{january}&after={unit.get("/open-cards?{january}&limit=1").text_at("next")}"
+  )
   _ = add_island(office(), "{code}0")  // The unit tries this first, since it only works once.
   Customer { people: [unit], staff: [office()], staff_only: ["POST /islands/*", "GET /trips"] }
 }
@@ -814,13 +895,20 @@ test "each route keeps islands apart" {
 }
 
 // The report's figures are shared, so the two cards differ only in what those don't count.
-test "no reply tells a unit the serial, home or ports of another island's one-stop visitor" {
+test "no reply tells a unit the serial, home, ports or details of another island's one-stop visitor" {
   set_time_limit(5m)
   two_worlds.run(with_server, worlds => {
     (antigua, montserrat) = (add_unit("AG"), add_unit("MS"))
     _ = submit(montserrat, [stay("AG>MS>US", 5, 9, "own")])
     one = stay("US>AG>US", 1, 5, "secret")
-    other = Card { ..stay("GB>AG>FR", 1, 5, "hidden"), home_country: "GB" }
+    other = Card {
+      ..stay("GB>AG>FR", 1, 5, "hidden"),
+      home_country: "GB",
+      birth_year: 1960,
+      arrived_by: "BA2157",
+      departed_by: "LI521",
+    }
+
     _ = worlds.secretly_either(
       owner: antigua,
       outsiders: [montserrat, anonymous()],
@@ -834,6 +922,12 @@ test "no reply tells a unit the serial, home or ports of another island's one-st
     expect montserrat.delete("/cards/secret").status() == 404
     expect submit(montserrat, [guess]).body == `{"added":1,"already_had":0}`
     expect montserrat.delete("/cards/secret").status() == 204
-    worlds.also_get(["/report?{january}", "/trips?{january}", "/cards/secret", "/cards?limit=1"])
+    worlds.also_get([
+      "/report?{january}",
+      "/trips?{january}",
+      "/open-cards?{january}",
+      "/cards/secret",
+      "/cards?limit=1",
+    ])
   })
 }

@@ -91,3 +91,14 @@ pub fn fewest_people(runs: [List<Card>], next: [Int?] = []) -> Int {
 fn leads_to(next: [Int?], from: Int, to: Int) -> Bool {
   from == to or (from < next.size and next[from] is some(later) and leads_to(next, later, to))
 }
+
+// Those of `cards` that have an open side, with the names of both sides.
+pub fn open_cards(cards: [Card], all_trips: [Trip]) -> List<(Card, Str, Str)> {
+  cards.filter_map(card => {
+    trip = all_trips.first_where(each => each.cards.has(card)) else panic("it's in some trip")
+    before = if trip.cards.first() == card { trip.start.name } else { "linked" }
+    after = if trip.cards.last() == card { trip.end.name } else { "linked" }
+    if [before, after].all(side => side is "linked" | "outside") { return none }
+    (card, before, after)
+  })
+}

@@ -7,9 +7,10 @@ import server/http { SignedIn, Staff }
 import server/owned
 import server/slots
 import server/verbs { Verbs }
-import ./access { Caller }
+import ./access { Caller, Unit }
 import ./card { Card, Cohort, max_nights }
 import ./compute
+import ./open_cards { OpenCard }
 import ./period { Period }
 import ./report { Report }
 import ./trips { End, Trip }
@@ -17,6 +18,7 @@ import ./trips { End, Trip }
 pub fn add_routes(edit router: http.Router<Caller>) {
   router.with(http.Options { time_limit: 2m, cpu: 60s, memory: 2 << 30 }, group => {
     group.read("GET /trips", list_trips)
+    group.read("GET /open-cards", list_open_cards)
     group.read("GET /report", show_report)
   })
 }
@@ -53,6 +55,13 @@ fn read_trips(edit tx: Tx, period: Period, islands: Set<Text>) -> List<Trip> {
     """))
 }
 
+// The trips of every island that have an arrival on the dates of `page`, which is in their order.
+fn trips_during(edit tx: Tx, page: [Card]) -> List<Trip> {
+  (some(first), some(last)) = (page.first(), page.last()) else return []
+  islands = read_islands(edit tx)
+  read_trips(edit tx, Period { from: first.arrived, to: last.arrived }, islands)
+}
+
 data TripView is Json { start: End, end: End, nights: Int, cards: List<Card> }
 
 fn list_trips(_: Staff<Caller>, period: Period, paging: owned.Wanted<1000>) -> Page<TripView> {
@@ -64,11 +73,7 @@ fn list_trips(_: Staff<Caller>, period: Period, paging: owned.Wanted<1000>) -> P
 fn page_of_trips(edit tx: Tx, period: Period, wanted: db.PageRequest) -> Page<TripView> {
   rows = access.every_card().where("arrived between {period.from} and {period.to}")
   page = tx.page<Card>(rows, "arrived, island, serial", wanted)
-  (some(first), some(last)) = (page.items.first(), page.items.last())
-    else return Page { items: [], next: none }
-
-  islands = read_islands(edit tx)
-  found = read_trips(edit tx, Period { from: first.arrived, to: last.arrived }, islands)
+  found = trips_during(edit tx, page.items)
   by_opening_card = Map.of(found, trip => {
     (
       trip.cards.first_where(card => period.has(card)) else panic("it has a card in the period"),
@@ -82,6 +87,16 @@ fn page_of_trips(edit tx: Tx, period: Period, wanted: db.PageRequest) -> Page<Tr
   })
 
   Page { items, next: page.next }
+}
+
+// This pages through all of the unit's cards in the period, so a page may be short here too.
+fn list_open_cards(unit: Unit, period: Period, paging: owned.Wanted<1000>) -> Page<OpenCard> {
+  read_in_turn(tx => {
+    rows = access.own_cards(unit).where("arrived between {period.from} and {period.to}")
+    page = tx.page<Card>(rows, "arrived, serial", paging.page())
+    found = trips_during(edit tx, page.items)
+    Page { items: compute.aside(() => open_cards.among(page.items, found)), next: page.next }
+  })
 }
 
 data Detail is http.Query { circuits: Size = 20 }
