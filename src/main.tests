@@ -656,6 +656,143 @@ test "only a unit has open cards, for a period that makes sense" {
   })
 }
 
+// ## Parties on one crossing
+
+fn on_antigua(serial: Str) -> Card { stay("US>AG>MS", 1, 3, serial) }
+fn on_montserrat(serial: Str) -> Card { stay("AG>MS>US", 3, 8, serial) }
+
+// Registers AG and MS, and runs `scene` with their units once each has sent its own of `cards`.
+fn with_cards(cards: [Card], scene: fn(TestClient, TestClient)) {
+  with_server(() => {
+    (antigua, montserrat) = (add_unit("AG"), add_unit("MS"))
+    expect submit(antigua, cards.filter(card => card.island == "AG")).status() == 200
+    expect submit(montserrat, cards.filter(card => card.island == "MS")).status() == 200
+    scene(antigua, montserrat)
+  })
+}
+
+// January's visitors, and AG's certain and unresolved nights elsewhere.
+fn figures() -> Text {
+  reply = office().get("/report?{january}")
+  expect reply.text_at("gateways.0.island") == "AG"
+  "{reply.int_at("visitors.low")} to {reply.int_at("visitors.high")}, "
+    + "{reply.int_at("gateways.0.nights_elsewhere")} nights, "
+    + "{reply.int_at("gateways.0.unresolved_nights_elsewhere")} unresolved"
+}
+
+fn expect_two_complete_trips(antigua: TestClient, montserrat: TestClient) {
+  expect trips_in(january) == ["a1-m1", "a2-m2"]
+  expect open_cards_of(antigua).is_empty() and open_cards_of(montserrat).is_empty()
+
+  // This is all of the report, so it shows no details.
+  expect antigua.get("/report?{january}").body
+    == `{"from":"2027-01-01","to":"2027-01-31","cards":4,"arrivals":8,`
+      + `"visitors":{"low":4,"high":4},"visitor_nights":28,`
+      + `"trips":{"complete":2,"with_doubtful_link":0,"with_mismatch":0,"with_missing_card":0},`
+      + `"islands":[{"island":"AG","cards":2,"arrivals":4,"visitor_nights":8},`
+      + `{"island":"MS","cards":2,"arrivals":4,"visitor_nights":20}],`
+      + `"circuits":[{"islands":["AG","MS"],"trips":2,"visitors":4,"visitor_nights":28}],`
+      + `"gateways":[{"island":"AG","nights_elsewhere":20,"unresolved_nights_elsewhere":0,`
+      + `"destinations":[{"island":"MS","nights":20,"unresolved_nights":0}]},`
+      + `{"island":"MS","nights_elsewhere":0,"unresolved_nights_elsewhere":0,"destinations":[]}]}`
+}
+
+test "birth years tell two couples apart" {
+  cards = [
+    born(1960, on_antigua("a1")),
+    born(1985, on_antigua("a2")),
+    born(1960, on_montserrat("m1")),
+    born(1985, on_montserrat("m2")),
+  ]
+  with_cards(cards, expect_two_complete_trips)
+}
+
+test "one blank year leaves both couples in doubt, until it's corrected" {
+  cards = [
+    born(1960, on_antigua("a1")),
+    born(1985, on_antigua("a2")),
+    born(1960, on_montserrat("m1")),
+    on_montserrat("m2"),
+  ]
+  with_cards(cards, (antigua, montserrat) => {
+    expect office().get("/report?{january}").int_at("trips.with_doubtful_link") == 4
+    expect figures() == "4 to 8, 0 nights, 20 unresolved"
+    expect open_cards_of(montserrat) == ["m1 doubtful outside", "m2 doubtful outside"]
+
+    expect submit(montserrat, [born(1985, cards[3])]).status() == 409
+    expect correct(montserrat, born(1985, cards[3])).status() == 204
+    expect_two_complete_trips(antigua, montserrat)
+  })
+}
+
+test "flights tell two couples apart, however they're spelled" {
+  with_cards([], (antigua, montserrat) => {
+    _ = antigua.post("/cards", adding(`"departed_by":"jx 1"`, batch_of([on_antigua("a1")])))
+    _ = antigua.post("/cards", adding(`"departed_by":"JX-2"`, batch_of([on_antigua("a2")])))
+    _ = montserrat.post("/cards", adding(`"arrived_by":"JX1"`, batch_of([on_montserrat("m1")])))
+    _ = montserrat.post("/cards", adding(`"arrived_by":"jx2"`, batch_of([on_montserrat("m2")])))
+    expect_two_complete_trips(antigua, montserrat)
+    expect antigua.get("/cards/a1").body.ends_with(`"next_port":"MS","departed_by":"JX1"}`)
+
+    again = adding(`"departed_by":"J-X1"`, batch_of([on_antigua("a1")]))
+    expect antigua.post("/cards", again).body == `{"added":0,"already_had":1}`
+  })
+}
+
+test "a slip of the pen makes two mismatched trips, which may be one couple's" {
+  with_cards([born(1960, on_antigua("a1")), born(1906, on_montserrat("m1"))], (antigua, _) => {
+    (listed, made) = (office().get("/trips?{january}"), office().get("/report?{january}"))
+    expect trips_in(january) == ["a1", "m1"]
+    expect listed.text_at("items.0.end") == "mismatch"
+    expect listed.text_at("items.1.start") == "mismatch"
+    expect made.int_at("trips.with_mismatch") == 2 and made.json_at("circuits") == "[]"
+    expect figures() == "2 to 4, 0 nights, 10 unresolved"
+    expect open_cards_of(antigua) == ["a1 outside mismatch"]
+  })
+}
+
+test "a card that's linked to another still makes a mismatch" {
+  cards = [
+    born(1960, on_antigua("a1")),
+    born(1960, on_montserrat("m1")),
+    born(1985, on_montserrat("m2")),
+  ]
+  with_cards(cards, (antigua, montserrat) => {
+    expect trips_in(january) == ["a1-m1", "m2"]
+    expect office().get("/report?{january}").int_at("trips.complete") == 1
+    expect office().get("/trips?{january}").text_at("items.1.start") == "mismatch"
+    expect figures() == "4 to 4, 10 nights, 10 unresolved"
+    expect open_cards_of(antigua).is_empty()
+    expect open_cards_of(montserrat) == ["m2 mismatch outside"]
+  })
+}
+
+test "a card is compared with its neighbor, and not with the rest of the trip" {
+  cards = [born(1960, on_antigua("a1")), stay("AG>MS>AG", 3, 5, "m3")]
+  with_cards(cards, (antigua, montserrat) => {
+    expect trips_in(january) == ["a1-m3"]
+    expect office().get("/trips?{january}").text_at("items.0.end") == "missing"
+    expect open_cards_of(montserrat) == ["m3 linked missing"]
+
+    _ = submit(antigua, [born(1985, stay("MS>AG>US", 5, 6, "a3"))])
+    expect trips_in(january) == ["a1-m3-a3"]
+    expect office().get("/trips?{january}").int_at("items.0.nights") == 5
+    expect office().get("/report?{january}").int_at("trips.complete") == 1
+    expect open_cards_of(antigua).is_empty() and open_cards_of(montserrat).is_empty()
+  })
+}
+
+test "a mismatch with a card from before the period doesn't widen its range" {
+  cards = [born(1960, stay("US>AG>MS", -91, 0, "a4")), born(1906, stay("AG>MS>US", 1, 6, "m4"))]
+  with_cards(cards, (antigua, montserrat) => {
+    expect trips_in(january) == ["m4"]
+    expect office().get("/trips?{january}").text_at("items.0.start") == "mismatch"
+    expect figures() == "2 to 2, 0 nights, 10 unresolved"
+    expect open_cards_of(antigua).is_empty()
+    expect open_cards_of(montserrat) == ["m4 mismatch outside"]
+  })
+}
+
 // ## A busy server
 
 // Each cohort is a query, so with these cards January's trips take 40 seconds to read.

@@ -111,6 +111,45 @@ def check_long_pause(token):
         assert report.result()["cards"] == BATCH and page.result()["items"]
 
 
+def check_busy_crossing(tokens):
+    """Sends as many cards again, of couples from one country who all cross on one day."""
+    def couple(year, passage, island):
+        arrived, departed, previous, following = {
+            "AG": ("2031-01-01", "2031-01-03", "US", "MS"), "MS": ("2031-01-03", "2031-01-08", "AG", "US"),
+        }[island]
+        return {
+            "serial": f"busy-{len(cards[island]):059}", "arrived": arrived, "departed": departed,
+            "party_size": 2, "home_country": "US", "previous_port": previous, "next_port": following,
+            "birth_year": year, "arrived_by": passage, "departed_by": passage,
+        }
+
+    def check(label, complete, doubtful):
+        send_all(cards, {island: tokens[island] for island in cards})
+        report = timed(label, lambda: call(f"/report?{january}", tokens["BB"]))
+        assert report["trips"] == {
+            "complete": complete, "with_doubtful_link": doubtful, "with_mismatch": 0, "with_missing_card": 0,
+        }, report["trips"]
+        assert report["visitors"] == {"low": 2 * len(cards["AG"]), "high": 2 * (complete + doubtful)}
+
+        page = timed("a page of open cards", lambda: call(f"/open-cards?{january}", tokens["MS"]))
+        assert len(page["items"]) == (min(1000, len(cards["MS"])) if doubtful else 0)
+
+    # Each couple has a sailing of its own, which is enough even where the year is blank.
+    january, couples = "from=2031-01-01&to=2031-01-31", CARDS // 2
+    cards = {"AG": [], "MS": []}
+    for number in range(couples):
+        for island, blank_every in [("AG", 5), ("MS", 7)]:
+            year = 1930 + number % 70 if number % blank_every else None
+            cards[island].append(couple(year, f"ferry-{number:011}", island))
+    check("a busy crossing", complete=couples, doubtful=0)
+
+    # Those who name no sailing could be anyone of their age.
+    for number in range(couples // 10):
+        for island in cards:
+            cards[island].append(couple(1930 + number % 70 if number % 3 else None, None, island))
+    check("the same with blanks", complete=0, doubtful=2 * len(cards["AG"]))
+
+
 def main():
     wait_until_ready()
     tokens = {}
@@ -144,8 +183,10 @@ def main():
     assert in_week(card for trip in trips for card in trip["cards"]) == in_week(every_card)
     assert sum(trip["cards"][0]["party_size"] for trip in trips) == report["visitors"]["high"]
 
-    check_largest_batch(tokens["BB"], cards["BB"][0])
+    details = {"birth_year": 1960, "arrived_by": "a-" * 16, "departed_by": "1 " * 16}
+    check_largest_batch(tokens["BB"], cards["BB"][0] | details)
     check_long_pause(tokens["BB"])
+    check_busy_crossing(tokens)
 
 
 server = subprocess.Popen([os.environ["PROGRAM"]], env=os.environ | {"ADMIN_TOKEN": ADMIN_TOKEN})
