@@ -16,7 +16,7 @@ import ./report { Report }
 import ./trips { End, Trip }
 
 pub fn add_routes(edit router: http.Router<Caller>) {
-  router.with(http.Options { time_limit: 2m, cpu: 60s, memory: 2 << 30 }, group => {
+  router.with(http.Options { time_limit: 2m, cpu: 60s, memory: 2560 << 20 }, group => {
     group.read("GET /trips", list_trips)
     group.read("GET /open-cards", list_open_cards)
     group.read("GET /report", show_report)
