@@ -287,5 +287,24 @@ pub fn link(cards: [Card]) -> Links {
 
   after = find_fits(departures, arrivals, 1)
   before = find_fits(arrivals, departures, -1)
+
+  prove every earlier in 0..cards.size {
+    every later in 0..cards.size {
+      (left, came) = (departures[earlier], arrivals[later])
+      left.meets(came, 1) == fits_without_details(cards[earlier], cards[later])
+        and came.meets(left, -1) == fits_without_details(cards[earlier], cards[later])
+        and left.allows(came) == (not details_differ(cards[earlier], cards[later]))
+        and came.allows(left) == (not details_differ(cards[earlier], cards[later]))
+    }
+  }
+
+  prove every at in 0..cards.size {
+    describes(after[at].fits, cards.size, other => fits(cards[at], cards[other]))
+  }
+
+  prove every at in 0..cards.size {
+    describes(before[at].fits, cards.size, other => fits(cards[other], cards[at]))
+  }
+
   Links { previous: settle(before, after), next: settle(after, before) }
 }

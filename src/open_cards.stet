@@ -13,6 +13,8 @@ table status_at(end: End) -> Status {
   :doubtful => :doubtful
 }
 
+claim every end: End { status_at(end).name == end.name }
+
 fn Status.is_open(self) -> Bool { self is :doubtful | :mismatch | :missing }
 
 pub data OpenCard { card: Card, before: Status, after: Status }
@@ -42,8 +44,29 @@ pub fn among(cards: [Card], found: [Trip]) -> List<OpenCard> {
 
   wanted = Set.of(cards)
   var open = Map<Card, OpenCard>()
-  for trip in found {
+  for done, trip in found {
+    invariant every card: Card {
+      open.has(card) == (wanted.has(card) and found[..done].any(each => is_open_in(each, card)))
+    }
+
+    invariant every card, item in open {
+      item.card == card and any each in found { item.is_true_of(each) }
+    }
+
+    spec was_open = open
     for step, card in trip.cards {
+      invariant every other: Card {
+        open.has(other)
+          == (was_open.has(other)
+            or (wanted.has(other)
+              and ((step > 0 and other == trip.first() and trip.start != :outside)
+                or (step == trip.cards.size and other == trip.last() and trip.end != :outside))))
+      }
+
+      invariant every other, item in open {
+        item.card == other and any each in found { item.is_true_of(each) }
+      }
+
       before = if step == 0 { status_at(trip.start) } else { :linked }
       after = if step == trip.cards.size - 1 { status_at(trip.end) } else { :linked }
       if (before.is_open() or after.is_open()) and wanted.has(card) {

@@ -267,6 +267,19 @@ pub fn chain(cards: [Card], islands: Set<Text>) -> List<Trip> {
       == (trip.end != :doubtful and any other in cards { disagree(trip.last(), other) })
   }
 
+  // Cards that give different birth years, or name their journey differently, are never linked.
+  claim every trip in result {
+    every step in 1..trip.cards.size {
+      (earlier, later) = (trip.cards[step - 1], trip.cards[step])
+      (earlier.birth_year is none
+          or later.birth_year is none
+          or earlier.birth_year == later.birth_year)
+        and (earlier.departed_by is none
+          or later.arrived_by is none
+          or earlier.departed_by == later.arrived_by)
+    }
+  }
+
   // Nobody is in two places on one night.
   claim every trip in result {
     every step in 1..trip.cards.size { trip.cards[step - 1].departed <= trip.cards[step].arrived }

@@ -114,3 +114,27 @@ pub proof fn member_is_in_circle(cards: [Card], circle: Circle, card: Card) {
   prove that_day.is_closed(cards)
   prove that_day.is_around(cards, card)
 }
+
+// ## Blanks
+
+// True if `card` is `full` with any of its details left blank.
+spec fn is_blanked(card: Card, full: Card) -> Bool {
+  arrival(card) == arrival(full)
+    and departure(card) == departure(full)
+    and (card.birth_year is none or card.birth_year == full.birth_year)
+    and (card.arrived_by is none or card.arrived_by == full.arrived_by)
+    and (card.departed_by is none or card.departed_by == full.departed_by)
+}
+
+pub proof fn a_blank_rules_nothing_out(earlier: Card, later: Card, first: Card, second: Card) {
+  require fits(earlier, later) and is_blanked(first, earlier) and is_blanked(second, later)
+
+  claim fits(first, second)
+}
+
+pub proof fn no_details_change_nothing(card: Card, other: Card) {
+  require card.birth_year is none and card.arrived_by is none and card.departed_by is none
+
+  claim fits(card, other) == fits_without_details(card, other) and not disagree(card, other)
+  claim fits(other, card) == fits_without_details(other, card) and not disagree(other, card)
+}
