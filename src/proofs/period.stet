@@ -129,7 +129,6 @@ proof fn link_is_unchanged(
 
   if fits(earlier, later) {
     window_shows_its_own(cohort, window, seen, cards)
-    prove window.has(cohort, earlier) and window.has(cohort, later)
     prove every other in cards {
       if fits(earlier, other) or fits(other, later) { window.has(cohort, other) }
     }

@@ -40,14 +40,9 @@ proof fn path_is_whole(
     prove every each in stranded {
       any earlier in circle.members { is_link(cards, earlier, cards[each[0]]) }
     } by {
-      if linked.previous[each[0]] is :sole(at) {
-        links.link_by_position(cards, at, each[0])
-        prove any other in stranded { other[0] == at }
-        prove circle.members.has(cards[at])
-      }
+      if linked.previous[each[0]] is :sole(at) { links.link_by_position(cards, at, each[0]) }
     }
 
-    prove circle.members.has(trip.first())
     links.member_is_in_circle(cards, circle, trip.first())
   } else {
     prove every other in 0..cards.size {

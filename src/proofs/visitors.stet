@@ -131,9 +131,7 @@ proof fn low_is_in_bounds(tally: Tally, found: [Trip], period: Period) {
   cohorts = tally.trips.keys()
   low_is_at_most(tally, found)
   if every trip in found { not trip.end.could_join() } {
-    prove every leg in tally.departures.keys() { tally.pairs_on(leg) == 0 } by {
-      prove days_left(found, leg, period).size == 0
-    }
+    prove every leg in tally.departures.keys() { tally.pairs_on(leg) == 0 }
 
     prove every cohort in cohorts { tally.fewest_parties(cohort) == trips_in(found, cohort) }
     cohorts_add_up(cohorts, found)
