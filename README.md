@@ -6,7 +6,13 @@ the number of visitors from the number of arrivals.
 A card is one party's stay on one island. Two cards **fit** if each names the other's island as its
 next or previous port, they have the same party size and home country, and the second arrives on the
 day the first leaves or the day after. They're **linked** only if each is the other's sole fit. Any
-other fit is left open, and makes the visitor count a range. NOTES.md has the finer rules.
+other fit is left open, and makes the visitor count a range.
+
+On a busy crossing many parties look alike, so a card may also give **details**: the `birth_year` of
+its oldest member, and the flight or sailing that it `arrived_by` and `departed_by`. Two cards that
+would fit **disagree** if they give different years, or name their journey differently, and then they
+don't fit. A blank rules nothing out. A detail may be a slip of the pen, so the range still allows that
+such cards are one party's. NOTES.md has the finer rules.
 
 ## Running it
 
@@ -38,7 +44,7 @@ That's four arrivals but two visitors, whose ten nights on Montserrat depend on 
 
     {"from": "2027-01-01", "to": "2027-01-31", "cards": 2, "arrivals": 4,
      "visitors": {"low": 2, "high": 2}, "visitor_nights": 14,
-     "trips": {"complete": 1, "with_doubtful_link": 0, "with_missing_card": 0},
+     "trips": {"complete": 1, "with_doubtful_link": 0, "with_mismatch": 0, "with_missing_card": 0},
      "islands": [{"island": "AG", "cards": 1, "arrivals": 2, "visitor_nights": 4},
                  {"island": "MS", "cards": 1, "arrivals": 2, "visitor_nights": 10}],
      "circuits": [{"islands": ["AG", "MS"], "trips": 1, "visitors": 2, "visitor_nights": 14}],
@@ -54,24 +60,27 @@ That's four arrivals but two visitors, whose ten nights on Montserrat depend on 
 | `POST /islands` | Office | Registers an island under a code such as `BB` or `BQ-SA`. Cards name ports by these codes |
 | `POST /islands/:code/token` | Office | Makes the unit's token, and ends its last one |
 | `GET /islands` | Both | Lists the islands |
-| `POST /cards` | Unit | Saves up to 10,000 cards, all or none. `serial` is the unit's own number for a card. A repeat is counted once, and a different card under a used serial gets 409 |
+| `POST /cards` | Unit | Saves up to 10,000 cards, all or none. `serial` is the unit's own number for a card. The details are optional, and a flight such as `li-521` is saved as `LI521`. A repeat is counted once, and a different card under a used serial gets 409 |
 | `GET /cards`, `GET /cards/:serial` | Unit | Reads its own cards |
-| `PUT /cards/:serial` | Unit | Corrects a card. The body is the card without its `serial` |
+| `PUT /cards/:serial` | Unit | Corrects a card. The body is the card without its `serial`, and a detail that it leaves out becomes blank |
 | `DELETE /cards/:serial` | Unit | Withdraws a card |
-| `GET /trips?from=&to=` | Office | Lists the whole trips that have an arrival in the period. A trip's `start` and `end` are each `outside`, `doubtful` (some card fits) or `missing` (the island named has no card that fits) |
+| `GET /open-cards?from=&to=` | Unit | Lists its own cards to check, of those that arrived in the period. An item has the `card`, and what's `before` and `after` it: `linked`, or else what its trip shows at that end. It's listed if either is `doubtful`, `mismatch` or `missing` |
+| `GET /trips?from=&to=` | Office | Lists the whole trips that have an arrival in the period. A trip's `start` and `end` are each `outside`, `doubtful` (some card fits), `mismatch` (none fits, but some card disagrees) or `missing` (the island named has no card that fits or disagrees) |
 | `GET /report?from=&to=` | Both | Visitors, circuits and gateways. `circuits=` sets how many are shown, 20 by default |
 | `GET /healthz` | Anyone | Says whether the server is up |
 
 A list takes `limit`, and `after` with the last page's `next`. It ends when there's no `next`, and a
-page of trips may be short or empty before then.
+page of trips or open cards may be short or empty before then.
 
 Trips are worked out from the cards for each request. On four cores, a report on a million cards took
-5 to 7 s and about 500 MB. A request may use 2 GiB, which is about three million cards, and gets 507
-past that. Each copy of the server works on four reports or pages of trips at once, and on two for any
-one caller. The rest wait their turn, and get 504 if they aren't done in two minutes.
+5 to 6 s and about 650 MB. With details it took 7 to 8 s and about 700 MB, and 7 s when they were all on
+one crossing. A request may use 2.5 GiB, which is about three million cards, and gets 507 past that.
+Each copy of the server works on four reports, or pages of trips or open cards, at once, and on two for
+any one caller. The rest wait their turn, and get 504 if they aren't done in two minutes.
 
-Each page of trips chains two months of cards or more, whatever its `limit`. That took 0.6 s at a million
-cards a year, so use `limit=1000` to list a long period.
+Each page of trips or open cards chains two months of every island's cards or more, whatever its
+`limit`. That took 1 to 2 s at a million cards a year, so use `limit=1000` to list a long period. A small
+island's page may span a year, and then costs as much as that year's report.
 
 ## What's proved
 
@@ -82,7 +91,10 @@ The claims are at the top of the functions in src/, and the longer proofs are in
 - Each card belongs to exactly one trip, and trip nights add up to the nights on the cards.
 - Two cards are linked only when each is the other's sole fit. Such cards are always linked, unless
   they're day visits on one date that fit in a circle.
-- An end of a trip is marked as doubtful exactly when some card fits it.
+- Cards that disagree are never linked. Blanking a detail never stops two cards from fitting, and a
+  card with no details fits just the cards that it would if nobody gave any.
+- An end of a trip is marked as doubtful exactly when some card fits it, and as a mismatch exactly when
+  none fits and some card disagrees.
 - No stay in a trip begins before the one before it ends.
 
 **Reading a period** (src/period.stet), if the queries return the cards that they're asked for:
@@ -95,25 +107,30 @@ The claims are at the top of the functions in src/, and the longer proofs are in
 src/circuits.stet):
 
 - Its cards, arrivals and nights are those of the period's cards, in all and for each island.
-- However the period's trips are joined at cards that fit, the number of people is in the visitor
-  range. The low end is at most the high end, is 0 only if nobody came, and equals the high end if no
-  trip has a doubtful end.
+- However the period's trips are joined at cards that fit or disagree, the number of people is in the
+  visitor range. The low end is at most the high end, is 0 only if nobody came, and equals the high end
+  if no trip has a doubtful or mismatched end.
 - Each island is listed once as a gateway, in order of its nights elsewhere. Those are the period's
   nights on other islands, on the trips that entered there. Its unresolved nights are those of the
   trips that came from it by an open link. Each destination has its own share of both.
 - A circuit's figures are those of the complete trips on its route, with all of their nights. Circuits
   are in order of visitors, and one is left out only to make room for those with as many or more.
-- Each trip is counted once as complete, doubtful or missing a card.
+- Each trip is counted once: as complete, or else as doubtful, mismatched or missing a card, in that
+  order.
+
+**Open cards** (src/open_cards.stet): of the cards and trips that it's given, it lists just the cards
+at an end that isn't `outside`, in the order given, with each side as the card's trip shows it.
 
 **Where the proofs stop.** They're about calls that return, so they don't say that a request ends
 within its time and memory. They can't see what a query returns. Nor do they cover the handlers in
-src/region.stet, which pass the trips to the report, cut them into pages and write the JSON.
+src/region.stet, which pass the trips to the report and the open cards, cut them into pages and write the
+JSON.
 
 ## What's checked at run time
 
 - The database's key refuses a second card under an island's serial.
-- The database refuses a card with a bad length of stay or party size, or with its own island as a
-  port. The routes check these first, so as to name the field.
+- The database refuses a card with a bad length of stay, party size or detail, or with its own island
+  as a port. The routes check these first, so as to name the field.
 - Each write checks its token again in its own transaction, and locks it until the commit.
 - Each card that's read from the database is checked against its type, and so can't leave before it
   arrives.
@@ -121,16 +138,19 @@ src/region.stet, which pass the trips to the report, cut them into pages and wri
 ## What's only tested
 
 - That the queries return the right cards, and the routes send what was worked out. The server's trips
-  are compared with those of a slow, plain version that sees every card at once, and its report with
-  the report on those. That includes rivals on the first and last days of a window.
+  and open cards are compared with those of a slow, plain version that sees every card at once, and its
+  report with the report on those. That includes rivals and mismatches on a window's first and last days.
 - That the range's low end is no lower than it has to be. It's compared with a search of all the ways
   to settle the links, and the range with made-up travelers whose number is known.
-- That the pages of `GET /trips` show each trip once.
+- That the pages of `GET /trips` show each trip once, and those of `GET /open-cards` each of the unit's
+  own open cards once, in order.
+- How details are checked, spelled and saved, and that older cards have them blank.
+- That the replies for cards with no details are as they were before there were details.
 - Which country a port is in, which decides whether an end is `missing` or `outside`.
 - That a card counts once, despite repeats, races and crashes.
 - That a replaced token changes no card, and that a stream of writes can't hold off its replacement.
 - That one caller's reads don't crowd out the others, and that a report outlasts a long pause.
-- That no unit can read or change another's cards, or learn of one from a refusal. The report does
-  tell it something of them (see NOTES.md).
+- That no unit can read or change another's cards, or learn of one from a refusal. The report and
+  its own open cards do tell it something of them (see NOTES.md).
 
-test/year_of_cards.py runs a year of made-up travel through the built server.
+test/year_of_cards.py runs a year of made-up travel, and one very busy crossing, through the built server.
