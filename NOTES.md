@@ -1,21 +1,20 @@
 # Notes
 
 ## Open questions
-- **May a unit work out another island's details by trial?** It can. It sends a made-up card for a
-  crossing, and corrects it until `GET /open-cards` stops saying `mismatch`. On a quiet crossing that
-  gives away a party's birth year or flight. No reply shows the other card, so rule 7 holds as it was
-  settled below. Stopping this would take a limit on cards and corrections.
-- **Should the range allow for a slip that makes a false link?** It doesn't, since it keeps the links
-  that were made. Say two couples leave on the 3rd and the 4th and each lands a day later. If wrong
-  years link the two cards of the 4th, the other two can't be joined, and four people show as exactly
-  six. The alternative is a low end that also undoes the links that only details made.
+- **May the low end with `day_visits=exclude` join trips through day visits that are left out?** It
+  does, since rule 4 outranks the ticket, which works `visitors` out from the remaining trips alone.
+  Say two couples stay on AG, visit MS on the same day and go back to AG. Every link is doubtful, so the
+  four stays on AG remain, and none fits another. From those alone, four people would show as exactly
+  eight. The report says 4 to 8. No other figure is affected, nor is the low end where no such join
+  lowers it. The alternative is a range that often lies wholly above the true number.
 
 ## Rules that must always hold
 1. Each card belongs to exactly one trip.
 2. Trip nights add up to the nights on the cards.
 3. Two cards are linked only when each is the other's sole fit.
 4. A doubtful link is never guessed. The visitor count is a range that covers every way of joining the
-   trips at their open ends, whatever the details say.
+   trips at their open ends, whatever the details say. With `day_visits=exclude`, it covers the people
+   who have a trip that remains, in each of those ways.
 5. A card that's sent twice is counted once.
 6. The trips depend only on the cards, and not on the order they came in or the dates asked about.
 7. No unit can read or change another island's cards.
@@ -24,6 +23,9 @@
 10. Cards that disagree are never linked to each other, and a blank never rules a card out.
 11. Where no card has details, every answer is what it was before there were details, apart from
     `"with_mismatch": 0`.
+12. `day_visits=exclude` changes neither `gateways` nor the visitor nights, in all or for any island.
+13. It lowers each island's arrivals by exactly the people on its day visits in the period.
+14. Without it, every answer is what it was before there was such an option.
 
 ## Other rules
 - A period includes both of its dates. A card counts in the period of its arrival, with all of its
@@ -32,8 +34,8 @@
 - The range's high end counts each trip as a different party. Its low end keeps the links that were
   made, and joins as many trips as it can at their doubtful and mismatched ends, ignoring details. It's
   the likelier figure when few cards are missing.
-- A stay of no nights is a card like any other. If such cards fit in a circle, their links are all
-  left open.
+- A day visit is a card with no nights, and is chained like any other. If day visits fit in a circle,
+  their links are all left open.
 - The region is the registered islands. Any other port is outside it, and so is a port in the party's
   home country, unless a card there fits or disagrees.
 - A circuit is a complete trip of two or more stays, in their order. It shows all of the trip's nights,
@@ -64,6 +66,16 @@
 - A side of a card is `linked`, or else what its trip shows at that end. It's open if it's `doubtful`,
   `mismatch` or `missing`. A unit's open cards are in order of arrival, and then of serial.
 
+### A report with `day_visits=exclude`
+- Day visits aren't in `cards` or `arrivals`, in all or for their island. Every island is still listed.
+- A trip remains if it has a card of one night or more that arrived in the period. `trips`, `circuits`
+  and the range's high end are those of the trips that remain.
+- A trip that remains is kept whole. Its circuit shows its day visits, and one may be its gateway.
+- The low end is the fewest people who could have made the trips that remain. A trip that's left out
+  adds nobody, but may join two that remain, for one party only.
+- The reply has `"day_visits": "exclude"`. `include` is the same as no option, and adds no field. Any
+  other value gets 400, even an empty one. Other routes ignore it, as they do any unknown name.
+
 ### Settled by the owner
 - A card is one stay, and not one border crossing.
 - An arrival fits a departure on the same day or the day before, to allow for a night at sea. That
@@ -81,3 +93,6 @@
 - Rule 7 is about the cards themselves. A report on a quiet day may show a lone party's size, nights
   and route, and made-up cards may draw out its home country and next port.
 - The units are trusted not to flood the service, so there's no quota on cards.
+- The units are trusted not to find out each other's details by trial. One could, by correcting a
+  made-up card until `GET /open-cards` stops saying `mismatch`.
+- A link that was made stays made, even if a slip of the pen made it. The range doesn't allow for that.

@@ -82,6 +82,14 @@ Each page of trips or open cards chains two months of every island's cards or mo
 `limit`. That took 1 to 2 s at a million cards a year, so use `limit=1000` to list a long period. A small
 island's page may span a year, and then costs as much as that year's report.
 
+## Limits
+
+- **The units are trusted not to find out each other's details by trial.** A unit could send a made-up
+  card, and correct it until `GET /open-cards` stops saying `mismatch`. On a quiet crossing, that gives
+  away a party's birth year or flight.
+- **A link that was made stays made, even if a slip of the pen made it.** The range keeps every link,
+  so a false one can put the true number of visitors outside it.
+
 ## What's proved
 
 The claims are at the top of the functions in src/, and the longer proofs are in src/proofs/.
@@ -151,6 +159,6 @@ JSON.
 - That a replaced token changes no card, and that a stream of writes can't hold off its replacement.
 - That one caller's reads don't crowd out the others, and that a report outlasts a long pause.
 - That no unit can read or change another's cards, or learn of one from a refusal. The report and
-  its own open cards do tell it something of them (see NOTES.md).
+  its own open cards do tell it something of them (see Limits, and NOTES.md).
 
 test/year_of_cards.py runs a year of made-up travel, and one very busy crossing, through the built server.
