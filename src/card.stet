@@ -53,6 +53,8 @@ pub fn Card.nights(self) -> Int {
   time.days_between(@arrived, @departed)
 }
 
+pub fn Card.is_day_visit(self) -> Bool { @arrived == @departed }
+
 pub fn Card.visitor_nights(self) -> Int { @party_size * @nights() }
 
 pub spec fn people_on(cards: [Card]) -> Int { cards.sum(card => card.party_size) }

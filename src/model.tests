@@ -64,24 +64,32 @@ pub fn trips_with_ends(cards: [Card], islands: Set<Text>) -> List<Trip> {
   })
 }
 
+// The fewest people that could have filled in all of `runs`.
+pub fn fewest_people(runs: [List<Card>]) -> Int {
+  fewest_people_on(runs, runs.flat_map(run => run))
+}
+
 // Tries every way of giving each run of cards a next run, or none, ignoring details, and returns
-// the fewest people that could have filled them all in. `next` has the choices for earlier runs.
-pub fn fewest_people(runs: [List<Card>], next: [Int?] = []) -> Int {
+// the fewest people that could have filled in `counted`. `next` has the choices for earlier runs.
+pub fn fewest_people_on(runs: [List<Card>], counted: [Card], next: [Int?] = []) -> Int {
   at = next.size
   if at == runs.size {
-    var people = 0
-    for last, run in runs {
-      if next[last] is none { people += run[0].party_size }
+    var last_runs = Set<Int>()
+    for start, run in runs {
+      if not run.any(card => counted.has(card)) { continue }
+      var last: Int = start
+      while next[last] is some(later) { last = later }
+      last_runs.add(last)
     }
 
-    return people
+    return last_runs.keys().sum(last => runs[last][0].party_size)
   }
 
   card = runs[at][runs[at].size - 1]
-  var fewest = fewest_people(runs, next + [none])
+  var fewest = fewest_people_on(runs, counted, next + [none])
   for later, run in runs {
     if would_fit(card, run[0]) and not next.has(later) and not leads_to(next, later, at) {
-      fewest = min(fewest, fewest_people(runs, next + [some(later)]))
+      fewest = min(fewest, fewest_people_on(runs, counted, next + [some(later)]))
     }
   }
 
