@@ -33,32 +33,34 @@ pub spec fn is_circuit_of(found: [Trip], circuit: Circuit) -> Bool {
     })
 }
 
-// Returns up to `limit` circuits, with the most visitors first. A trip with an open end is left
-// out, since a piece of a long circuit would pass for a short one.
-pub fn most_common(found: [Trip], limit: Size) -> List<Circuit> {
-  claim every circuit in result { is_circuit_of(found, circuit) }
+// Returns up to `limit` circuits of the trips that are kept, with the most visitors first. A trip
+// with an open end is left out, since a piece of a long circuit would pass for a short one.
+pub fn most_common(found: [Trip], limit: Size, is_kept: fn(Trip) -> Bool) -> List<Circuit> {
+  spec kept = found.filter(is_kept)
+  claim every circuit in result { is_circuit_of(kept, circuit) }
   claim result.size <= limit and result.all_distinct(circuit => circuit.islands)
   claim every at in 1..result.size { result[at - 1].visitors >= result[at].visitors }
 
   // A circuit is left out only to make room for those with as many visitors or more.
-  claim every trip in found {
+  claim every trip in kept {
     if follows(trip, route_of(trip)) and not result.any(shown => shown.islands == route_of(trip)) {
       result.size == limit
-        and every shown in result { shown.visitors >= visitors_on(found, route_of(trip)) }
+        and every shown in result { shown.visitors >= visitors_on(kept, route_of(trip)) }
     }
   }
 
   var by_route = Map<List<Text>, Circuit>()
   for done, trip in found {
     invariant every route, circuit in by_route {
-      circuit.islands == route and is_circuit_of(found[..done], circuit)
+      circuit.islands == route and is_circuit_of(found[..done].filter(is_kept), circuit)
     }
 
     invariant every route: List<Text> {
-      by_route.has(route) or every earlier in found[..done] { not follows(earlier, route) }
+      by_route.has(route)
+        or every earlier in found[..done].filter(is_kept) { not follows(earlier, route) }
     }
 
-    if not trip.is_complete() or trip.cards.size < 2 { continue }
+    if not trip.is_complete() or trip.cards.size < 2 or not is_kept(trip) { continue }
     islands: List<Text> = trip.cards.map(card => card.island)
     edit circuit = by_route.get_or_insert(islands, Circuit { islands })
     circuit.trips += 1

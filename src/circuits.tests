@@ -22,8 +22,8 @@ test "circuits keep their order of stops, and are ranked by visitors and then by
     Circuit { islands: ["AG", "MS"], trips: 2, visitors: 3, visitor_nights: 12 },
     Circuit { islands: ["MS", "AG"], trips: 1, visitors: 3, visitor_nights: 12 },
   ]
-  expect most_common(found, 20) == expected
-  expect most_common(found, 2) == expected[..2]
+  expect most_common(found, 20, _ => true) == expected
+  expect most_common(found, 2, _ => true) == expected[..2]
 }
 
 test "a single stop, a piece of a trip and a doubtful trip aren't circuits" {
@@ -33,5 +33,5 @@ test "a single stop, a piece of a trip and a doubtful trip aren't circuits" {
     copy tour("AG>MS>KN", 1, 2)[1..],
     tour("AG>MS>KN", 1, 2) + tour("BB>MS>KN", 1, 2),
   )
-  expect most_common(trips.chain(cards, islands()), 20).is_empty()
+  expect most_common(trips.chain(cards, islands()), 20, _ => true).is_empty()
 }

@@ -793,6 +793,145 @@ test "a mismatch with a card from before the period doesn't widen its range" {
   })
 }
 
+// ## Stayover visitors
+
+const stayovers_in_january: Str = "/report?from=2027-01-01&to=2027-01-31&day_visits=exclude"
+
+// Registers AG, KN and MS, and runs `scene` with MS's unit once each has sent its own of `cards`.
+fn with_three_islands(cards: [Card], scene: fn(TestClient)) {
+  with_server(() => {
+    for code in ["AG", "KN", "MS"] {
+      expect submit(add_unit(code), cards.filter(card => card.island == code)).status() == 200
+    }
+
+    scene(replace_token("MS"))
+  })
+}
+
+fn counts_in(reply: Reply) -> Text {
+  "{reply.int_at("cards")} cards, {reply.int_at("arrivals")} arrivals, "
+    + "{reply.int_at("visitors.low")} to {reply.int_at("visitors.high")} visitors"
+}
+
+fn a_stay_and_a_cruise() -> List<Card> {
+  [stay("US>AG>US", 1, 8, "stay"), stay("US>AG>KN", 5, 5), stay("AG>KN>US", 6, 6)]
+}
+
+test "a cruise is left out of a report that excludes day visits" {
+  with_three_islands(a_stay_and_a_cruise(), _ => {
+    reply = office().get(stayovers_in_january)
+    expect counts_in(reply) == "1 cards, 2 arrivals, 2 to 2 visitors"
+    expect reply.int_at("visitor_nights") == 14 and reply.int_at("trips.complete") == 1
+    expect reply.json_at("circuits") == "[]"
+    expect reply.json_at("islands.1") == `{"island":"KN","cards":0,"arrivals":0,"visitor_nights":0}`
+
+    usual = office().get("/report?{january}")
+    expect counts_in(usual) == "3 cards, 6 arrivals, 4 to 4 visitors"
+    expect usual.int_at("visitor_nights") == 14 and usual.int_at("trips.complete") == 2
+    expect usual.json_at("circuits")
+      == `[{"islands":["AG","KN"],"trips":1,"visitors":2,"visitor_nights":0}]`
+  })
+}
+
+test "a day visit between two stays is no arrival, but is still on their circuit" {
+  cards = [stay("US>AG>MS", 1, 5), stay("AG>MS>AG", 5, 5), stay("MS>AG>US", 5, 9, "2")]
+  with_three_islands(cards, _ => {
+    reply = office().get(stayovers_in_january)
+    expect counts_in(reply) == "2 cards, 4 arrivals, 2 to 2 visitors"
+    expect reply.int_at("trips.complete") == 1
+    expect reply.json_at("islands.2") == `{"island":"MS","cards":0,"arrivals":0,"visitor_nights":0}`
+    expect reply.json_at("circuits")
+      == `[{"islands":["AG","MS","AG"],"trips":1,"visitors":2,"visitor_nights":16}]`
+  })
+}
+
+test "two couples who make that trip together may still be four people" {
+  cards = ["a", "b"].flat_map(couple => [
+    stay("US>AG>MS", 1, 5, couple),
+    stay("AG>MS>AG", 5, 5, couple),
+    stay("MS>AG>US", 5, 9, "{couple}2"),
+  ])
+  with_three_islands(cards, _ => {
+    reply = office().get(stayovers_in_january)
+    expect counts_in(reply) == "4 cards, 8 arrivals, 4 to 8 visitors"
+    expect reply.int_at("trips.with_doubtful_link") == 4
+  })
+}
+
+test "an island where a party only changed planes is still its gateway" {
+  with_three_islands([stay("US>AG>MS", 3, 3), stay("AG>MS>US", 3, 8)], _ => {
+    reply = office().get(stayovers_in_january)
+    expect counts_in(reply) == "1 cards, 2 arrivals, 2 to 2 visitors"
+    expect reply.json_at("islands.0") == `{"island":"AG","cards":0,"arrivals":0,"visitor_nights":0}`
+    expect reply.text_at("gateways.0.island") == "AG"
+    expect reply.int_at("gateways.0.nights_elsewhere") == 10
+    expect reply.json_at("circuits")
+      == `[{"islands":["AG","MS"],"trips":1,"visitors":2,"visitor_nights":10}]`
+  })
+}
+
+test "a day visit that's left out is still a rival for a link" {
+  cards = [stay("US>AG>MS", 3, 3), stay("AG>MS>US", 3, 8), stay("US>AG>MS", 1, 3, "2")]
+  with_three_islands(cards, _ => {
+    reply = office().get(stayovers_in_january)
+    expect counts_in(reply) == "2 cards, 4 arrivals, 2 to 4 visitors"
+    expect reply.json_at("circuits") == "[]"
+    expect reply.int_at("trips.with_doubtful_link") == 2 and reply.int_at("trips.complete") == 0
+    expect reply.text_at("gateways.0.island") == "AG"
+    expect reply.int_at("gateways.0.nights_elsewhere") == 0
+    expect reply.int_at("gateways.0.unresolved_nights_elsewhere") == 10
+
+    usual = office().get("/report?{january}")
+    expect usual.json_at("visitors") == `{"low":4,"high":6}`
+    expect usual.int_at("trips.with_doubtful_link") == 3
+  })
+}
+
+test "a trip remains in the month of its stay, and not in that of its day visit" {
+  with_three_islands([stay("US>AG>MS", -3, 2), stay("AG>MS>US", 2, 2)], _ => {
+    reply = office().get(stayovers_in_january)
+    expect counts_in(reply) == "0 cards, 0 arrivals, 0 to 0 visitors"
+    expect reply.json_at("circuits") == "[]"
+      and reply.json_at("trips")
+        == `{"complete":0,"with_doubtful_link":0,"with_mismatch":0,"with_missing_card":0}`
+
+    december = office().get("/report?from=2026-12-01&to=2026-12-31&day_visits=exclude")
+    expect counts_in(december) == "1 cards, 2 arrivals, 2 to 2 visitors"
+    expect december.json_at("circuits")
+      == `[{"islands":["AG","MS"],"trips":1,"visitors":2,"visitor_nights":10}]`
+  })
+}
+
+test "a report says so if it excludes day visits, and any other word is refused" {
+  with_three_islands(a_stay_and_a_cruise(), montserrat => {
+    reply = montserrat.get(stayovers_in_january)
+    expect reply.body == office().get(stayovers_in_january).body
+    expect reply.text_at("day_visits") == "exclude"
+
+    included = office().get("/report?{january}&day_visits=include")
+    expect included.body == office().get("/report?{january}").body
+    expect included.status() == 200 and not included.body.contains("day_visits")
+
+    for wrong in ["no", "", "Exclude", "1"] {
+      refused = office().get("/report?{january}&day_visits={wrong}")
+      expect refused.status() == 400 and refused.text_at("field") == "day_visits"
+    }
+
+    expect trips_in("{january}&day_visits=exclude") == trips_in(january)
+  })
+}
+
+test "a circuit of day visits takes no place among those that are asked for" {
+  cruise = in_cohort([stay("US>AG>KN", 5, 5), stay("AG>KN>US", 6, 6)], "US", 9)
+  with_three_islands(cruise + [stay("US>AG>MS", 1, 3), stay("AG>MS>US", 3, 8)], _ => {
+    expect office().get("/report?{january}&circuits=1").json_at("circuits.0.islands")
+      == `["AG","KN"]`
+    expect office().get("{stayovers_in_january}&circuits=1").json_at("circuits")
+      == `[{"islands":["AG","MS"],"trips":1,"visitors":2,"visitor_nights":14}]`
+    expect office().get("{stayovers_in_january}&circuits=0").json_at("circuits") == "[]"
+  })
+}
+
 // ## A busy server
 
 // Each cohort is a query, so with these cards January's trips take 40 seconds to read.
@@ -881,8 +1020,12 @@ fn expect_trips_of(all_trips: [Trip], from: Int, to: Int) {
   expect expected.filter(trip => not listed.has(trip)) == []
   expect listed.size == expected.size
 
-  made = report.build(expected, Period { from: day(from), to: day(to) }, samples.islands(), 20)
+  period = Period { from: day(from), to: day(to) }
+  made = report.build(expected, period, samples.islands(), 20)
   expect office().get("/report?{dates}").body == json.encode(made)
+
+  stayovers = report.build(expected, period, samples.islands(), 20, :exclude)
+  expect office().get("/report?{dates}&day_visits=exclude").body == json.encode(stayovers)
 
   for code in samples.islands() {
     own = expected
@@ -1061,6 +1204,7 @@ test "no reply tells a unit the serial, home, ports or details of another island
     expect montserrat.delete("/cards/secret").status() == 204
     worlds.also_get([
       "/report?{january}",
+      stayovers_in_january,
       "/trips?{january}",
       "/open-cards?{january}",
       "/cards/secret",

@@ -12,7 +12,7 @@ import ./card { Card, Cohort, max_nights }
 import ./compute
 import ./open_cards { OpenCard }
 import ./period { Period }
-import ./report { Report }
+import ./report { DayVisits, Report }
 import ./trips { End, Trip }
 
 pub fn add_routes(edit router: http.Router<Caller>) {
@@ -99,12 +99,12 @@ fn list_open_cards(unit: Unit, period: Period, paging: owned.Wanted<1000>) -> Pa
   })
 }
 
-data Detail is http.Query { circuits: Size = 20 }
+data Detail is http.Query { circuits: Size = 20, day_visits: DayVisits = :include }
 
 fn show_report(_: SignedIn<Caller>, period: Period, detail: Detail) -> Report {
   read_in_turn(tx => {
     islands = read_islands(edit tx)
     found = read_trips(edit tx, period, islands)
-    compute.aside(() => report.build(found, period, islands, detail.circuits))
+    compute.aside(() => report.build(found, period, islands, detail.circuits, detail.day_visits))
   })
 }

@@ -6,12 +6,23 @@ import ./card { Card, Day, on_island, people_on, visitor_nights_on }
 import ./circuits { Circuit }
 import ./gateways { Gateway }
 import ./period { Period }
+import ./stayovers
 import ./trips { End, Trip, cards_of }
 import ./visitors { Range }
+
+// Whether a report counts the cards that have no nights. They're chained either way.
+pub type DayVisits = include | exclude
+
+fn DayVisits.counts(self, card: Card) -> Bool { self == :include or not card.is_day_visit() }
+
+fn DayVisits.keeps(self, trip: Trip, period: Period) -> Bool {
+  self == :include or stayovers.remains(trip, period)
+}
 
 pub data Report {
   from: Day,
   to: Day,
+  day_visits: DayVisits?,  // It's shown only if they're excluded.
   cards: Int,
   arrivals: Int,
   visitors: Range,
@@ -59,7 +70,13 @@ spec fn Report.has_totals_of(self, cards: [Card]) -> Bool {
 }
 
 // Each of `found` has an arrival in `period`, and `islands` has every card's island.
-pub fn build(found: [Trip], period: Period, islands: Set<Text>, max_circuits: Size) -> Report {
+pub fn build(
+  found: [Trip],
+  period: Period,
+  islands: Set<Text>,
+  max_circuits: Size,
+  day_visits: DayVisits = :include,
+) -> Report {
   claim result.from == period.from and result.to == period.to
   claim result.islands.map(totals => totals.island) == islands.keys().sorted()
   claim every all_cards: List<Card> {
@@ -70,24 +87,29 @@ pub fn build(found: [Trip], period: Period, islands: Set<Text>, max_circuits: Si
 
   claim result.has_totals_of(period.own(cards_of(found)))
   claim result.visitors.is_sensible_for(found)
-  claim result.circuits == circuits.most_common(found, max_circuits)
+  claim result.circuits
+    == circuits.most_common(found, max_circuits, trip => day_visits.keeps(trip, period))
   claim result.gateways == gateways.rank(found, period, islands)
   claim every circuit in result.circuits { circuits.is_circuit_of(found, circuit) }
   claim is_permutation(result.gateways.map(gateway => gateway.island), islands.keys())
   claim every gateway in result.gateways { gateway.is_true_of(found, period) }
   claim result.trips.are_those_of(found)
 
-  totals = by_island(found, period, islands).values()
+  totals = by_island(found, period, islands, day_visits).values()
   made = Report {
     from: period.from,
     to: period.to,
+    day_visits: if day_visits == :exclude { day_visits } else { none },
     cards: totals.sum(island => island.cards),
     arrivals: totals.sum(island => island.arrivals),
-    visitors: visitors.count(found, period),
+    visitors: match day_visits {
+      :include => visitors.count(found, period)
+      :exclude => stayovers.count(found, period)
+    },
     visitor_nights: totals.sum(island => island.visitor_nights),
-    trips: count_trips(found),
+    trips: count_trips(found, trip => day_visits.keeps(trip, period)),
     islands: totals,
-    circuits: circuits.most_common(found, max_circuits),
+    circuits: circuits.most_common(found, max_circuits, trip => day_visits.keeps(trip, period)),
     gateways: gateways.rank(found, period, islands),
   }
 
@@ -106,11 +128,12 @@ pub fn build(found: [Trip], period: Period, islands: Set<Text>, max_circuits: Si
   made
 }
 
-fn count_trips(found: [Trip]) -> TripCounts {
-  claim result.are_those_of(found)
+fn count_trips(found: [Trip], is_kept: fn(Trip) -> Bool) -> TripCounts {
+  claim result.are_those_of(found.filter(is_kept))
 
   var complete = 0, with_doubtful_link = 0, with_mismatch = 0, with_missing_card = 0
   for trip in found {
+    if not is_kept(trip) { continue }
     match (trip.start, trip.end) {
       (:outside, :outside) => complete += 1
       (:doubtful, _) | (_, :doubtful) => with_doubtful_link += 1
@@ -130,7 +153,12 @@ spec fn tallies(totals: Map<Text, IslandTotals>, cards: [Card]) -> Bool {
     and totals.values().sum(own => own.visitor_nights) == visitor_nights_on(cards)
 }
 
-fn by_island(found: [Trip], period: Period, islands: Set<Text>) -> Map<Text, IslandTotals> {
+fn by_island(
+  found: [Trip],
+  period: Period,
+  islands: Set<Text>,
+  day_visits: DayVisits,
+) -> Map<Text, IslandTotals> {
   claim result.keys() == islands.keys().sorted()
   claim tallies(result, period.own(cards_of(found)))
   claim every trip in found {
@@ -159,6 +187,7 @@ fn by_island(found: [Trip], period: Period, islands: Set<Text>) -> Map<Text, Isl
       prove period.own(cards_of(found[..done])) + period.own(trip.cards[..at + 1]) == seen + [card]
       spec before = totals
       edit island = totals.get(card.island) else panic("every card's island is registered")
+      if not day_visits.counts(card) { continue }
       island.cards += 1
       island.arrivals += card.party_size
       island.visitor_nights += card.visitor_nights()

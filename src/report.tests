@@ -1,9 +1,15 @@
-import ./samples { born, crowd, day, islands, stay }
+import ./model
+import ./samples { born, crowd, day, islands, stay, with_details }
 
-fn report_on(cards: [Card], from: Int = 1, to: Int = 100) -> Report {
+fn report_on(
+  cards: [Card],
+  from: Int = 1,
+  to: Int = 100,
+  day_visits: DayVisits = :include,
+) -> Report {
   period = Period { from: day(from), to: day(to) }
   found = trips.chain(cards, islands()).filter(trip => trip.cards.any(card => period.has(card)))
-  build(found, period, islands(), 20)
+  build(found, period, islands(), 20, day_visits)
 }
 
 test "a period with no cards has zeros for every island" {
@@ -67,5 +73,40 @@ test "an island's totals are those of its cards that arrived in the period" (see
     expect totals.cards == own.size and totals.arrivals == own.sum(card => card.party_size)
     expect totals.visitor_nights
       == own.sum(card => card.party_size * (card.departed.day - card.arrived.day))
+  }
+}
+
+test "excluding day visits takes off just their cards and arrivals, and moves no night" (
+  seed: u64,
+) {
+  cards = with_details(seed, crowd(seed, 20))
+  day_visits = cards.filter(card => 2 <= card.arrived.day <= 4 and card.departed == card.arrived)
+  (all, stayover) = (report_on(cards, 2, 4), report_on(cards, 2, 4, :exclude))
+  expect stayover.gateways == all.gateways and stayover.visitor_nights == all.visitor_nights
+  expect stayover.cards == all.cards - day_visits.size
+  expect stayover.arrivals == all.arrivals - day_visits.sum(card => card.party_size)
+  expect stayover.islands == all.islands.map(totals => {
+    own = day_visits.filter(card => card.island == totals.island)
+    IslandTotals {
+      ..totals,
+      cards: totals.cards - own.size,
+      arrivals: totals.arrivals - own.sum(card => card.party_size),
+    }
+  })
+}
+
+test "without day visits, trips and circuits are the usual ones of the trips that remain" (
+  seed: u64,
+) {
+  for size in 1..=12 {
+    cards = with_details(seed, crowd(seed +% u64(size), size))
+    remaining = model.trips_with_ends(cards, islands()).filter(trip => {
+      trip.cards.any(card => 2 <= card.arrived.day <= 4 and card.departed > card.arrived)
+    })
+
+    usual = build(remaining, Period { from: day(2), to: day(4) }, islands(), 20)
+    made = report_on(cards, 2, 4, :exclude)
+    expect made.trips == usual.trips and made.circuits == usual.circuits
+    expect made.visitors.high == usual.visitors.high
   }
 }
