@@ -36,15 +36,17 @@ def timed(label, action):
 
 
 def travel():
-    """Returns each island's cards, the people who traveled and the nights that they spent."""
+    """Returns each island's cards, the people who traveled, those of them who stayed a night or more,
+    and the nights that they spent."""
     rng = random.Random(1)
     cards = collections.defaultdict(list)
-    count = people = nights = 0
+    count = people = stayovers = nights = 0
     while count < CARDS:
         home, party_size = rng.choice(HOMES), rng.choice([1, 1, 2, 2, 2, 2, 3, 4, 5, 8])
         ports = [home] + rng.sample(ISLANDS, rng.choice([1, 1, 1, 2, 2, 3, 4])) + [home]
         arrived = datetime.date(2026, 1, 1) + datetime.timedelta(rng.randrange(365))
         people += party_size
+        nights_before = nights
         for previous, island, following in zip(ports, ports[1:], ports[2:]):
             stay = 366 if rng.randrange(2000) == 0 else rng.randrange(10)
             departed = arrived + datetime.timedelta(stay)
@@ -56,7 +58,9 @@ def travel():
             arrived = departed + datetime.timedelta(rng.randrange(2))
             count += 1
             nights += party_size * stay
-    return cards, people, nights
+        if nights > nights_before:
+            stayovers += party_size
+    return cards, people, stayovers, nights
 
 
 def wait_until_ready():
@@ -77,6 +81,43 @@ def send_all(cards, tokens):
 
     with concurrent.futures.ThreadPoolExecutor(len(tokens)) as pool:
         return sum(pool.map(send, tokens))
+
+
+def check_stayovers(token, cards, people, usual):
+    report = timed("without day visits", lambda: call(f"/report?{ALL_TIME}&day_visits=exclude", token))
+    print(f"{people} people stayed a night or more, and were counted as {report['visitors']}")
+    assert report["visitors"]["low"] <= people < report["visitors"]["high"] < usual["visitors"]["high"]
+    assert report["gateways"] == usual["gateways"] and report["visitor_nights"] == usual["visitor_nights"]
+    for island, before in zip(report["islands"], usual["islands"], strict=True):
+        visits = [card["party_size"] for card in cards[island["island"]] if card["arrived"] == card["departed"]]
+        assert island == before | {"cards": before["cards"] - len(visits), "arrivals": before["arrivals"] - sum(visits)}
+
+
+def check_day_trips(tokens):
+    """Sends as many cards again, of couples who all look alike and make up to four day visits
+    between two stays. Few of their links are certain, so the low end has to find its way through."""
+    rng = random.Random(2)
+    cards = collections.defaultdict(list)
+    count = couples = 0
+    while count < CARDS:
+        ports = ["US"] + rng.sample(ISLANDS, rng.randint(3, 6)) + ["US"]
+        arrived = datetime.date(2033, 1, 1) + datetime.timedelta(rng.randrange(330))
+        couples += 1
+        for previous, island, following in zip(ports, ports[1:], ports[2:]):
+            departed = arrived + datetime.timedelta(rng.randint(1, 7) if "US" in (previous, following) else 0)
+            cards[island].append({
+                "serial": f"day-trip-{count}", "arrived": str(arrived), "departed": str(departed),
+                "party_size": 2, "home_country": "US", "previous_port": previous, "next_port": following,
+            })
+            arrived = departed + datetime.timedelta(rng.randrange(2))
+            count += 1
+
+    send_all(cards, tokens)
+    year = "from=2033-01-01&to=2033-12-31"
+    timed("a year of day trips", lambda: call(f"/report?{year}", tokens["BB"]))
+    report = timed("without day visits", lambda: call(f"/report?{year}&day_visits=exclude", tokens["BB"]))
+    assert report["arrivals"] == 4 * couples
+    assert report["visitors"]["low"] == 2 * couples < report["visitors"]["high"] <= 4 * couples
 
 
 def check_largest_batch(token, card):
@@ -157,7 +198,7 @@ def main():
         call("/islands", ADMIN_TOKEN, {"code": code, "name": code})
         tokens[code] = call(f"/islands/{code}/token", ADMIN_TOKEN, {})["token"]
 
-    cards, people, nights = travel()
+    cards, people, stayovers, nights = travel()
     every_card = [card for own in cards.values() for card in own]
     assert timed(f"{len(every_card)} cards", lambda: send_all(cards, tokens)) == len(every_card)
     assert timed("the same again", lambda: send_all(cards, tokens)) == 0
@@ -167,6 +208,7 @@ def main():
     assert report["arrivals"] == sum(card["party_size"] for card in every_card)
     assert report["visitor_nights"] == nights
     assert report["visitors"]["low"] <= people < report["visitors"]["high"] < report["arrivals"]
+    check_stayovers(tokens["BB"], cards, stayovers, report)
 
     # A week's pages of trips have each of its cards once, and agree with its report.
     week = "from=2026-06-01&to=2026-06-07"
@@ -187,6 +229,7 @@ def main():
     check_largest_batch(tokens["BB"], cards["BB"][0] | details)
     check_long_pause(tokens["BB"])
     check_busy_crossing(tokens)
+    check_day_trips(tokens)
 
 
 server = subprocess.Popen([os.environ["PROGRAM"]], env=os.environ | {"ADMIN_TOKEN": ADMIN_TOKEN})
