@@ -53,7 +53,11 @@ pub fn Card.nights(self) -> Int {
   time.days_between(@arrived, @departed)
 }
 
-pub fn Card.is_day_visit(self) -> Bool { @arrived == @departed }
+pub fn Card.is_day_visit(self) -> Bool {
+  claim result == (@nights() == 0)
+
+  @arrived == @departed
+}
 
 pub fn Card.visitor_nights(self) -> Int { @party_size * @nights() }
 

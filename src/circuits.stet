@@ -20,7 +20,7 @@ spec fn visitors_on(found: [Trip], islands: [Text]) -> Int {
 }
 
 // The nights are all of each trip's, whatever period it was found for.
-pub spec fn is_circuit_of(found: [Trip], circuit: Circuit) -> Bool {
+spec fn is_circuit_of(found: [Trip], circuit: Circuit) -> Bool {
   circuit.trips > 0
     and circuit.trips == found.count(trip => follows(trip, circuit.islands))
     and circuit.visitors == visitors_on(found, circuit.islands)
@@ -33,21 +33,25 @@ pub spec fn is_circuit_of(found: [Trip], circuit: Circuit) -> Bool {
     })
 }
 
+// A circuit is left out only to make room for those with as many visitors or more.
+pub spec fn are_most_common(shown: [Circuit], found: [Trip], limit: Size) -> Bool {
+  (every circuit in shown { is_circuit_of(found, circuit) })
+    and shown.size <= limit
+    and shown.all_distinct(circuit => circuit.islands)
+    and (every at in 1..shown.size { shown[at - 1].visitors >= shown[at].visitors })
+    and every trip in found {
+      if follows(trip, route_of(trip))
+          and not shown.any(circuit => circuit.islands == route_of(trip)) {
+        shown.size == limit
+          and every circuit in shown { circuit.visitors >= visitors_on(found, route_of(trip)) }
+      }
+    }
+}
+
 // Returns up to `limit` circuits of the trips that are kept, with the most visitors first. A trip
 // with an open end is left out, since a piece of a long circuit would pass for a short one.
 pub fn most_common(found: [Trip], limit: Size, is_kept: fn(Trip) -> Bool) -> List<Circuit> {
-  spec kept = found.filter(is_kept)
-  claim every circuit in result { is_circuit_of(kept, circuit) }
-  claim result.size <= limit and result.all_distinct(circuit => circuit.islands)
-  claim every at in 1..result.size { result[at - 1].visitors >= result[at].visitors }
-
-  // A circuit is left out only to make room for those with as many visitors or more.
-  claim every trip in kept {
-    if follows(trip, route_of(trip)) and not result.any(shown => shown.islands == route_of(trip)) {
-      result.size == limit
-        and every shown in result { shown.visitors >= visitors_on(kept, route_of(trip)) }
-    }
-  }
+  claim are_most_common(result, found.filter(is_kept), limit)
 
   var by_route = Map<List<Text>, Circuit>()
   for done, trip in found {
@@ -60,6 +64,8 @@ pub fn most_common(found: [Trip], limit: Size, is_kept: fn(Trip) -> Bool) -> Lis
         or every earlier in found[..done].filter(is_kept) { not follows(earlier, route) }
     }
 
+    prove found[..done + 1].filter(is_kept)
+      == found[..done].filter(is_kept) + if is_kept(trip) { [trip] } else { [] }
     if not trip.is_complete() or trip.cards.size < 2 or not is_kept(trip) { continue }
     islands: List<Text> = trip.cards.map(card => card.island)
     edit circuit = by_route.get_or_insert(islands, Circuit { islands })

@@ -19,6 +19,14 @@ fn DayVisits.keeps(self, trip: Trip, period: Period) -> Bool {
   self == :include or stayovers.remains(trip, period)
 }
 
+spec fn DayVisits.counted(self, cards: [Card]) -> [Card] {
+  cards.filter(card => self == :include or card.nights() >= 1)
+}
+
+spec fn DayVisits.kept(self, found: [Trip], period: Period) -> [Trip] {
+  found.filter(trip => self == :include or stayovers.has_stay(trip, period))
+}
+
 pub data Report {
   from: Day,
   to: Day,
@@ -69,6 +77,47 @@ spec fn Report.has_totals_of(self, cards: [Card]) -> Bool {
     and every totals in @islands { totals.are_those_of(cards) }
 }
 
+spec fn Report.has_visitors_of(self, found: [Trip], period: Period, day_visits: DayVisits) -> Bool {
+  match day_visits {
+    :include => @visitors.covers(found)
+    :exclude => stayovers.are_covered(@visitors, found, period)
+  }
+}
+
+// True if `self` is `usual` less the cards and arrivals of `day_visits`, in all and for each
+// island, and has the same nights and gateways.
+spec fn Report.lacks_only(self, usual: Report, day_visits: [Card]) -> Bool {
+  @gateways == usual.gateways
+    and @visitor_nights == usual.visitor_nights
+    and @cards == usual.cards - day_visits.size
+    and @arrivals == usual.arrivals - people_on(day_visits)
+    and @islands.size == usual.islands.size
+    and every at in 0..usual.islands.size {
+      (before, after) = (usual.islands[at], @islands[at])
+      own = on_island(day_visits, before.island)
+      after.island == before.island
+        and after.visitor_nights == before.visitor_nights
+        and after.cards == before.cards - own.size
+        and after.arrivals == before.arrivals - people_on(own)
+    }
+}
+
+pub proof fn excluding_takes_off_only_day_visits(
+  found: [Trip],
+  period: Period,
+  islands: Set<Text>,
+  max_circuits: Size,
+  usual: Report,
+  made: Report,
+) {
+  require usual == build(found, period, islands, max_circuits, :include)
+  require made == build(found, period, islands, max_circuits, :exclude)
+
+  claim made.lacks_only(usual, period.own(cards_of(found)).filter(card => card.nights() == 0))
+
+  totals_differ_by_day_visits(usual, made, period.own(cards_of(found)))
+}
+
 // Each of `found` has an arrival in `period`, and `islands` has every card's island.
 pub fn build(
   found: [Trip],
@@ -77,23 +126,28 @@ pub fn build(
   max_circuits: Size,
   day_visits: DayVisits = :include,
 ) -> Report {
+  spec kept = day_visits.kept(found, period)
   claim result.from == period.from and result.to == period.to
+  claim result.day_visits == if day_visits == :exclude { some(day_visits) } else { none }
   claim result.islands.map(totals => totals.island) == islands.keys().sorted()
   claim every all_cards: List<Card> {
     if period.has_trips(found, all_cards, islands) {
-      result.has_totals_of(period.own(all_cards)) and result.visitors.covers(found)
+      result.has_totals_of(day_visits.counted(period.own(all_cards)))
+        and result.has_visitors_of(found, period, day_visits)
     }
   }
 
-  claim result.has_totals_of(period.own(cards_of(found)))
-  claim result.visitors.is_sensible_for(found)
-  claim result.circuits
-    == circuits.most_common(found, max_circuits, trip => day_visits.keeps(trip, period))
+  claim result.has_totals_of(day_visits.counted(period.own(cards_of(found))))
+  claim match day_visits {
+    :include => result.visitors.is_sensible_for(found)
+    :exclude => stayovers.is_sensible(result.visitors, found, period)
+  }
+
+  claim circuits.are_most_common(result.circuits, kept, max_circuits)
   claim result.gateways == gateways.rank(found, period, islands)
-  claim every circuit in result.circuits { circuits.is_circuit_of(found, circuit) }
   claim is_permutation(result.gateways.map(gateway => gateway.island), islands.keys())
   claim every gateway in result.gateways { gateway.is_true_of(found, period) }
-  claim result.trips.are_those_of(found)
+  claim result.trips.are_those_of(kept)
 
   totals = by_island(found, period, islands, day_visits).values()
   made = Report {
@@ -114,17 +168,35 @@ pub fn build(
   }
 
   prove every all_cards: List<Card> {
-    if period.has_trips(found, all_cards, islands) { made.has_totals_of(period.own(all_cards)) }
+    if period.has_trips(found, all_cards, islands) {
+      made.has_totals_of(day_visits.counted(period.own(all_cards)))
+    }
   } by {
-    totals_ignore_order(made, period.own(cards_of(found)), period.own(all_cards))
+    permutation_filter(
+      period.own(cards_of(found)),
+      period.own(all_cards),
+      card => day_visits == :include or card.nights() >= 1,
+    )
+    totals_ignore_order(
+      made,
+      day_visits.counted(period.own(cards_of(found))),
+      day_visits.counted(period.own(all_cards)),
+    )
   }
 
   prove every all_cards: List<Card> {
-    if period.has_trips(found, all_cards, islands) { made.visitors.covers(found) }
+    if period.has_trips(found, all_cards, islands) {
+      made.has_visitors_of(found, period, day_visits)
+    }
   } by {
     visitors.trips_are_well_marked(found, period, all_cards, islands)
   }
 
+  proof filter_same(
+    found,
+    trip => day_visits.keeps(trip, period),
+    trip => day_visits == :include or stayovers.has_stay(trip, period),
+  )
   made
 }
 
@@ -160,7 +232,7 @@ fn by_island(
   day_visits: DayVisits,
 ) -> Map<Text, IslandTotals> {
   claim result.keys() == islands.keys().sorted()
-  claim tallies(result, period.own(cards_of(found)))
+  claim tallies(result, day_visits.counted(period.own(cards_of(found))))
   claim every trip in found {
     every card in trip.cards { not period.has(card) or islands.has(card.island) }
   }
@@ -168,7 +240,7 @@ fn by_island(
   var totals = Map.of(islands.keys().sorted(), island => (island, IslandTotals { island }))
   for done, trip in found {
     invariant totals.keys() == islands.keys().sorted()
-    invariant tallies(totals, period.own(cards_of(found[..done])))
+    invariant tallies(totals, day_visits.counted(period.own(cards_of(found[..done]))))
     invariant every code, _ in totals { islands.has(code) }
     invariant every earlier in found[..done] {
       every card in earlier.cards { not period.has(card) or islands.has(card.island) }
@@ -176,21 +248,29 @@ fn by_island(
 
     for at, card in trip.cards {
       invariant totals.keys() == islands.keys().sorted()
-      invariant tallies(totals, period.own(cards_of(found[..done])) + period.own(trip.cards[..at]))
+      invariant tallies(
+        totals,
+        day_visits.counted(period.own(cards_of(found[..done])))
+          + day_visits.counted(period.own(trip.cards[..at])),
+      )
       invariant every code, _ in totals { islands.has(code) }
       invariant every earlier in trip.cards[..at] {
         not period.has(earlier) or islands.has(earlier.island)
       }
 
       if not period.has(card) { continue }
-      spec seen = period.own(cards_of(found[..done])) + period.own(trip.cards[..at])
-      prove period.own(cards_of(found[..done])) + period.own(trip.cards[..at + 1]) == seen + [card]
       spec before = totals
       edit island = totals.get(card.island) else panic("every card's island is registered")
       if not day_visits.counts(card) { continue }
       island.cards += 1
       island.arrivals += card.party_size
       island.visitor_nights += card.visitor_nights()
+
+      spec seen = day_visits.counted(period.own(cards_of(found[..done])))
+        + day_visits.counted(period.own(trip.cards[..at]))
+      prove day_visits.counted(period.own(cards_of(found[..done])))
+          + day_visits.counted(period.own(trip.cards[..at + 1]))
+        == seen + [card]
       prove every code, own in totals {
         own.island == code and own.are_those_of(seen + [card])
       } by {

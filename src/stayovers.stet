@@ -2,14 +2,44 @@
 //
 // A trip that's left out adds nobody, but it may be the day visit between two stays of one party.
 // So the trips that remain aren't enough to find the low end, which has to join them through it.
+part proofs/stayovers
+
 import graph
-import ./links { Crossing }
+import ./links { Crossing, fits_without_details }
 import ./period { Period }
 import ./trips { Trip }
-import ./visitors { Range }
+import ./visitors { Range, Settling }
 
-// True if the trip has a card of one night or more that arrived in the period.
+pub spec fn has_stay(trip: Trip, period: Period) -> Bool {
+  trip.cards.any(card => period.has(card) and card.nights() >= 1)
+}
+
+// The people in the parties that arrived somewhere in the period for a night or more.
+spec fn stayovers_in(parties: [List<Trip>], period: Period) -> Int {
+  parties.sum(party => {
+    if party.any(trip => has_stay(trip, period)) { party[0].first().party_size } else { 0 }
+  })
+}
+
+// True if the range has that number for each way of joining the trips, even those with no stay.
+pub spec fn are_covered(range: Range, found: [Trip], period: Period) -> Bool {
+  every way: Settling {
+    if way.settles(found) { range.low <= stayovers_in(way.parties, period) <= range.high }
+  }
+}
+
+// It's one number if no trip has a doubtful or mismatched end.
+pub spec fn is_sensible(range: Range, found: [Trip], period: Period) -> Bool {
+  range.high == found.sum(trip => if has_stay(trip, period) { trip.first().party_size } else { 0 })
+    and range.low <= range.high
+    and (range.low == range.high or any trip in found {
+      trip.start is :doubtful | :mismatch or trip.end is :doubtful | :mismatch
+    })
+}
+
 pub fn remains(trip: Trip, period: Period) -> Bool {
+  claim result == has_stay(trip, period)
+
   trip.cards.any(card => period.has(card) and not card.is_day_visit())
 }
 
@@ -17,17 +47,33 @@ pub fn remains(trip: Trip, period: Period) -> Bool {
 // that remains for a different party, and the low end is the fewest people who could have made
 // them.
 pub fn count(found: [Trip], period: Period) -> Range {
+  claim is_sensible(result, found, period)
+  claim if visitors.are_well_marked(found, period) { are_covered(result, found, period) }
+
   crowded = crowded_departures(found, period)
-  Range {
+  range = Range {
     low: found.sum(trip => trip.first().party_size * parties_added(trip, period, crowded)),
     high: found.sum(trip => if remains(trip, period) { trip.first().party_size } else { 0 }),
   }
+
+  prove range.low == low_end(found, period, crowded) and range.high == high_end(found, period)
+  prove every way: Settling {
+    if visitors.are_well_marked(found, period) and way.settles(found) {
+      range.low <= stayovers_in(way.parties, period) <= range.high
+    }
+  } by {
+    range_has_settling(found, period, crowded, way)
+  }
+
+  range
 }
 
 // A trip that can't go on, or that leaves by a crowded departure, is its party's last unless an
 // arrival from a crowded departure follows it. So there are at least as many parties as there are
 // such trips, less such arrivals. That's true whichever departures are called crowded.
 fn parties_added(trip: Trip, period: Period, crowded: Set<Crossing>) -> Int {
+  claim result == share(trip, period, crowded)
+
   may_be_last = not trip.end.could_join() or crowded.has(links.departure(trip.last()))
   may_follow =
     trip.start.could_join() and departures_for(links.arrival(trip.first())).any(d => crowded.has(d))
