@@ -74,17 +74,5 @@ proof fn range_has_settling(found: [Trip], period: Period, crowded: Set<Crossing
     <= stayovers_in(way.parties, period)
     <= high_end(found, period)
 
-  prove every party in way.parties { is_party(party) }
-
   parties_count_once(way.parties, period, crowded)
-  permutation_sum(
-    way.parties.flat_map(party => party),
-    found,
-    trip => trip.first().party_size * share(trip, period, crowded),
-  )
-  permutation_sum(way.parties.flat_map(party => party), found, trip => if has_stay(trip, period) {
-    trip.first().party_size
-  } else {
-    0
-  })
 }
