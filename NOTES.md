@@ -6,7 +6,8 @@
   Say two couples stay on AG, visit MS on the same day and go back to AG. Every link is doubtful, so the
   four stays on AG remain, and none fits another. From those alone, four people would show as exactly
   eight. The report says 4 to 8. No other figure is affected, nor is the low end where no such join
-  lowers it. The alternative is a range that often lies wholly above the true number.
+  lowers it. The alternative is a range that can lie wholly above the true number. In a made-up year
+  with 358,038 stayover visitors, it began at 358,996, where this one begins at 357,650.
 
 ## Rules that must always hold
 1. Each card belongs to exactly one trip.

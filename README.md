@@ -53,6 +53,13 @@ That's four arrivals but two visitors, whose ten nights on Montserrat depend on 
                   {"island": "MS", "nights_elsewhere": 0, "unresolved_nights_elsewhere": 0,
                    "destinations": []}]}
 
+Add `&day_visits=exclude` to count stayover visitors only. A **day visit** is a card with no nights. It's
+chained as usual, but isn't counted in `cards` or `arrivals`. `visitors`, `trips` and `circuits` are then
+those of the trips that **remain**, which have a card of one night or more that arrived in the period.
+These are kept whole, day visits and all. Nights and gateways don't change, and the reply says
+`"day_visits": "exclude"`. A trip that's left out adds nobody, but the range's low end allows that it
+may be the day visit between two stays of one party.
+
 ## Routes
 
 | Route | Who | What it does |
@@ -66,7 +73,7 @@ That's four arrivals but two visitors, whose ten nights on Montserrat depend on 
 | `DELETE /cards/:serial` | Unit | Withdraws a card |
 | `GET /open-cards?from=&to=` | Unit | Lists its own cards to check, of those that arrived in the period. An item has the `card`, and what's `before` and `after` it: `linked`, or else what its trip shows at that end. It's listed if either is `doubtful`, `mismatch` or `missing` |
 | `GET /trips?from=&to=` | Office | Lists the whole trips that have an arrival in the period. A trip's `start` and `end` are each `outside`, `doubtful` (some card fits), `mismatch` (none fits, but some card disagrees) or `missing` (the island named has no card that fits or disagrees) |
-| `GET /report?from=&to=` | Both | Visitors, circuits and gateways. `circuits=` sets how many are shown, 20 by default |
+| `GET /report?from=&to=` | Both | Visitors, circuits and gateways. `circuits=` sets how many are shown, 20 by default. `day_visits=` is `include`, the default, or `exclude` |
 | `GET /healthz` | Anyone | Says whether the server is up |
 
 A list takes `limit`, and `after` with the last page's `next`. It ends when there's no `next`, and a
@@ -74,7 +81,9 @@ page of trips or open cards may be short or empty before then.
 
 Trips are worked out from the cards for each request. On four cores, a report on a million cards took
 5 to 6 s and about 650 MB. With details it took 7 to 8 s and about 700 MB, and 7 s when they were all on
-one crossing. A request may use 2.5 GiB, which is about three million cards, and gets 507 past that.
+one crossing. Excluding day visits took about the same memory and up to 15% longer, or up to 40% longer
+when most cards were look-alike day visits. A request may use 2.5 GiB, which is about three million
+cards, and gets 507 past that.
 Each copy of the server works on four reports, or pages of trips or open cards, at once, and on two for
 any one caller. The rest wait their turn, and get 504 if they aren't done in two minutes.
 
@@ -111,8 +120,8 @@ The claims are at the top of the functions in src/, and the longer proofs are in
   Each card that arrived in the period is in exactly one of them.
 - A trip doesn't depend on the order of the cards, or on the dates asked about.
 
-**The report** on those trips (src/report.stet, src/visitors.stet, src/gateways.stet and
-src/circuits.stet):
+**The report** on those trips, with day visits included (src/report.stet, src/visitors.stet,
+src/gateways.stet and src/circuits.stet):
 
 - Its cards, arrivals and nights are those of the period's cards, in all and for each island.
 - However the period's trips are joined at cards that fit or disagree, the number of people is in the
@@ -125,6 +134,17 @@ src/circuits.stet):
   are in order of visitors, and one is left out only to make room for those with as many or more.
 - Each trip is counted once: as complete, or else as doubtful, mismatched or missing a card, in that
   order.
+
+**The report with `day_visits=exclude`** (src/report.stet and src/stayovers.stet):
+
+- Its gateways and visitor nights are those of the usual report, in all and for each island.
+- Its cards and arrivals are lower by exactly the period's day visits and the people on them, in all and
+  for each island.
+- Its trips and circuits are as above, for just the trips that remain.
+- However the period's trips are joined, even through those that are left out, the number of people who
+  have a trip that remains is in the visitor range. The high end is the people on the trips that remain.
+  The low end is at most that, and equals it if none of the period's trips has a doubtful or mismatched
+  end. That it's no lower than it has to be, or even above 0, is otherwise only tested.
 
 **Open cards** (src/open_cards.stet): of the cards and trips that it's given, it lists just the cards
 at an end that isn't `outside`, in the order given, with each side as the card's trip shows it.
@@ -149,7 +169,9 @@ JSON.
   and open cards are compared with those of a slow, plain version that sees every card at once, and its
   report with the report on those. That includes rivals and mismatches on a window's first and last days.
 - That the range's low end is no lower than it has to be. It's compared with a search of all the ways
-  to settle the links, and the range with made-up travelers whose number is known.
+  to settle the links, and the range with made-up travelers whose number is known. Both are done with
+  and without day visits.
+- How `day_visits=` is read and shown, and that the replies without it are as they were before.
 - That the pages of `GET /trips` show each trip once, and those of `GET /open-cards` each of the unit's
   own open cards once, in order.
 - How details are checked, spelled and saved, and that older cards have them blank.
@@ -161,4 +183,5 @@ JSON.
 - That no unit can read or change another's cards, or learn of one from a refusal. The report and
   its own open cards do tell it something of them (see Limits, and NOTES.md).
 
-test/year_of_cards.py runs a year of made-up travel, and one very busy crossing, through the built server.
+test/year_of_cards.py runs a year of made-up travel, one very busy crossing and a year of day trips
+through the built server.
