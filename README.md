@@ -81,7 +81,7 @@ page of trips or open cards may be short or empty before then.
 
 Trips are worked out from the cards for each request. On four cores, a report on a million cards took
 5 to 6 s and about 650 MB. With details it took 7 to 8 s and about 700 MB, and 7 s when they were all on
-one crossing. Excluding day visits took about the same memory and up to 15% longer, or up to 40% longer
+one crossing. Excluding day visits took about the same memory and some 10% longer, or some 40% longer
 when most cards were look-alike day visits. A request may use 2.5 GiB, which is about three million
 cards, and gets 507 past that.
 Each copy of the server works on four reports, or pages of trips or open cards, at once, and on two for
