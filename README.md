@@ -108,32 +108,35 @@ The claims are at the top of the functions in src/, and the longer proofs are in
 - Each card belongs to exactly one trip, and trip nights add up to the nights on the cards.
 - Two cards are linked only when each is the other's sole fit. Such cards are always linked, unless
   they're day visits on one date that fit in a circle.
-- Cards that disagree are never linked. Blanking a detail never stops two cards from fitting, and a
-  card with no details fits just the cards that it would if nobody gave any.
+- Cards that disagree are never linked to each other. Only neighbors are compared, so one trip may
+  still have two birth years, with a blank card between them.
+- Leaving a detail blank never stops two cards from fitting. If one card has no details, the other's
+  make no difference.
 - An end of a trip is marked as doubtful exactly when some card fits it, and as a mismatch exactly when
   none fits and some card disagrees.
 - No stay in a trip begins before the one before it ends.
 
-**Reading a period** (src/period.stet), if the queries return the cards that they're asked for:
+**A period's trips** (src/period.stet):
 
-- Reading one cohort at a time, in a window of dates, gives the trips that chaining every card would.
-  Each card that arrived in the period is in exactly one of them.
+- They're the trips that chaining every card would give, though only some of the cards are read. Each
+  card that arrived in the period is in exactly one of them.
 - A trip doesn't depend on the order of the cards, or on the dates asked about.
 
-**The report** on those trips, with day visits included (src/report.stet, src/visitors.stet,
-src/gateways.stet and src/circuits.stet):
+**The usual report,** which includes day visits (src/report.stet, src/visitors.stet, src/gateways.stet
+and src/circuits.stet):
 
 - Its cards, arrivals and nights are those of the period's cards, in all and for each island.
-- However the period's trips are joined at cards that fit or disagree, the number of people is in the
-  visitor range. The low end is at most the high end, is 0 only if nobody came, and equals the high end
-  if no trip has a doubtful or mismatched end.
-- Each island is listed once as a gateway, in order of its nights elsewhere. Those are the period's
-  nights on other islands, on the trips that entered there. Its unresolved nights are those of the
-  trips that came from it by an open link. Each destination has its own share of both.
+- The visitor range covers every way of joining the period's trips at their doubtful and mismatched
+  ends. Its high end counts each trip as a different party. It's a single number if there are no such
+  ends, and its low end is 0 only if the period has no cards.
+- Each trip is counted once, under the first of these that applies: doubtful, mismatched, missing a
+  card, complete. A complete trip starts and ends `outside`.
 - A circuit's figures are those of the complete trips on its route, with all of their nights. Circuits
   are in order of visitors, and one is left out only to make room for those with as many or more.
-- Each trip is counted once: as complete, or else as doubtful, mismatched or missing a card, in that
-  order.
+- Each island is listed once as a gateway, in order of its nights elsewhere. Those are the period's
+  nights on other islands, on the trips that came to it from `outside`. Its unresolved nights are those
+  of the trips whose first card names it as the previous port, and whose start isn't `outside`. Both
+  are split correctly by destination.
 
 **The report with `day_visits=exclude`** (src/report.stet and src/stayovers.stet):
 
@@ -141,18 +144,26 @@ src/gateways.stet and src/circuits.stet):
 - Its cards and arrivals are lower by exactly the period's day visits and the people on them, in all and
   for each island.
 - Its trips and circuits are as above, for just the trips that remain.
-- However the period's trips are joined, even through those that are left out, the number of people who
-  have a trip that remains is in the visitor range. The high end is the people on the trips that remain.
-  The low end is at most that, and equals it if none of the period's trips has a doubtful or mismatched
-  end. That it's no lower than it has to be, or even above 0, is otherwise only tested.
+- The visitor range counts the people who stayed a night or more. It covers every way of joining the
+  period's trips, even through those that are left out. Its high end counts each trip that remains as a
+  different party. It's a single number if none of the period's trips has a doubtful or mismatched end.
 
-**Open cards** (src/open_cards.stet): of the cards and trips that it's given, it lists just the cards
-at an end that isn't `outside`, in the order given, with each side as the card's trip shows it.
+**Open cards** (src/open_cards.stet): a card is listed exactly when it starts or ends a trip anywhere
+but `outside`, and each of its sides is as its trip shows it.
 
-**Where the proofs stop.** They're about calls that return, so they don't say that a request ends
-within its time and memory. They can't see what a query returns. Nor do they cover the handlers in
-src/region.stet, which pass the trips to the report and the open cards, cut them into pages and write the
-JSON.
+**Where the proofs stop:**
+
+- **The true number of visitors may be outside either range.** A range keeps every link that was made,
+  and never joins trips across a missing card or two nights at sea. So a couple whose middle card was
+  never sent shows as exactly 4 visitors. Read the range together with `with_missing_card`.
+- That a range's low end is no lower than it has to be is only tested. With `day_visits=exclude`, so is
+  that it's above 0 when somebody stayed.
+- Telling whether a port is in the party's home country is only tested. It decides whether an end is
+  `missing` or `outside`, and so affects complete trips, circuits, gateways and open cards.
+- The proofs suppose that the database returns the cards that it's asked for. That's only tested, as is
+  the code in src/region.stet that passes the trips on, picks a unit's own cards, cuts lists into pages
+  and writes the replies.
+- Nothing proves that a request ends within its time and memory.
 
 ## What's checked at run time
 
@@ -170,7 +181,8 @@ JSON.
   report with the report on those. That includes rivals and mismatches on a window's first and last days.
 - That the range's low end is no lower than it has to be. It's compared with a search of all the ways
   to settle the links, and the range with made-up travelers whose number is known. Both are done with
-  and without day visits.
+  and without day visits. There's one exception: in the usual report, day visits on one date that could
+  be joined in a circle may add nobody to the low end, which is then too low.
 - How `day_visits=` is read and shown, and that the replies without it are as they were before.
 - That the pages of `GET /trips` show each trip once, and those of `GET /open-cards` each of the unit's
   own open cards once, in order.
