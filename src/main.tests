@@ -932,6 +932,71 @@ test "a circuit of day visits takes no place among those that are asked for" {
   })
 }
 
+// ## Writes during a listing
+
+const first_page: Str = "/trips?from=2027-01-01&to=2027-01-31&limit=1"
+
+fn page_after(page: Reply) -> Reply { office().get("{first_page}&after={page.text_at("next")}") }
+
+fn expect_list_changed(page: Reply) {
+  expect page.status() == 409 and page.text_at("code") == "list_changed"
+  expect page.body.contains("start again")
+}
+
+test "a listing is stopped if a late card takes a trip back to a page that was already read" {
+  with_three_islands([stay("US>KN>US", 2, 4, "k"), on_montserrat("m")], _ => {
+    first = office().get(first_page)
+    expect first.text_at("items.0.cards.0.serial") == "k"
+    expect submit(replace_token("AG"), [on_antigua("a")]).status() == 200
+    expect_list_changed(page_after(first))
+
+    expect trips_in(january, 1) == ["a-m", "k"]
+    fresh = office().get("/trips?{january}")
+    expect fresh.int_at("items.0.nights") == 7 and fresh.int_at("items.1.nights") == 2
+  })
+}
+
+test "a listing is stopped if a rival, a withdrawal or a correction splits a trip that it showed" {
+  with_cards([on_antigua("a"), on_montserrat("m")], (antigua, montserrat) => {
+    first = office().get(first_page)
+    expect first.int_at("items.0.cards.size") == 2
+    written = match each(0..3) {
+      0 => submit(montserrat, [stay("AG>MS>US", 4, 8, "rival")])
+      1 => antigua.delete("/cards/a")
+      else => correct(antigua, stay("US>AG>US", 1, 3, "a"))
+    }
+
+    expect written.status() is 200 | 204
+    expect_list_changed(page_after(first))
+  })
+}
+
+test "a listing goes on through a repeat, a refused write and a stay in another month" {
+  kitts = stay("US>KN>US", 2, 4, "k")
+  with_three_islands([kitts, on_montserrat("m")], montserrat => {
+    first = office().get(first_page)
+    expect submit(replace_token("KN"), [kitts]).int_at("already_had") == 1
+    expect submit(montserrat, [stay("AG>MS>US", 3, 9, "m")]).status() == 409
+    expect submit(replace_token("AG"), [stay("US>AG>US", 60, 67)]).int_at("added") == 1
+
+    second = page_after(first)
+    expect second.status() == 200
+      and second.json_at("items")
+        == `[{"start":"missing","end":"outside","nights":5,"cards":`
+          + json.encode([on_montserrat("m")])
+          + "}]"
+  })
+}
+
+test "a unit's cards and open cards are paged on through changes" {
+  with_cards([on_antigua("a"), on_antigua("b")], (antigua, _) => {
+    list = each("/cards?limit=1", "/open-cards?{january}&limit=1")
+    first = antigua.get(list)
+    expect submit(antigua, [on_antigua("c")]).status() == 200
+    expect antigua.get("{list}&after={first.text_at("next")}").body.contains(`"serial":"b"`)
+  })
+}
+
 // ## A busy server
 
 // Each cohort is a query, so with these cards January's trips take 40 seconds to read.
