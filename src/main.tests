@@ -1,6 +1,7 @@
 // These tests run the real server beside an empty database, on a simulated network and clock.
 import json
 import keys { FakeKeys }
+import random
 import sql
 import tasks
 import server/access_test { Customer }
@@ -985,6 +986,131 @@ test "a listing goes on through a repeat, a refused write and a stay in another 
         == `[{"start":"missing","end":"outside","nights":5,"cards":`
           + json.encode([on_montserrat("m")])
           + "}]"
+  })
+}
+
+// Lists the trips a card at a time, and calls `meanwhile` between pages. Returns the cards that
+// were shown and arrived in the period, or none if the listing was stopped.
+fn cards_listed(from: Int, to: Int, meanwhile: fn()) -> List<Card>? {
+  var shown = List<Card>(), after = ""
+  loop {
+    reply = office().get("/trips?from={day(from)}&to={day(to)}&limit=1&after={after}")
+    if reply.status() != 200 {
+      expect_list_changed(reply)
+      return none
+    }
+
+    page = json.parse(reply.body)
+    for trip in page.at("items").items() { shown.append(trip.at("cards").decode<List<Card>>()) }
+    after = page.at("next").opt_text() else return arrivals_among(shown, from, to)
+    meanwhile()
+  }
+}
+
+fn arrivals_among(cards: [Card], from: Int, to: Int) -> List<Card> {
+  cards.filter(card => day(from) <= card.arrived <= day(to)).sorted_by(card => card.serial[..])
+}
+
+// Makes a write of any kind, to one of `saved` or with the answers on `drawn`, and keeps `saved` up
+// to date. Returns the stays that it added or took away.
+fn write_something(
+  edit rng: random.Rng,
+  units: Map<Text, TestClient>,
+  edit saved: List<Card>,
+  drawn: Card,
+) -> List<Card> {
+  unit = units[drawn.island]
+  own = saved.filter(card => card.island == drawn.island)
+  if own.is_empty() or rng.below(3) == 0 {
+    expect submit(unit, own + [drawn]).int_at("added") == 1
+    saved.push(drawn)
+    return [drawn]
+  }
+
+  card = own[rng.below(own.size)]
+  match rng.below(5) {
+    0 => expect submit(unit, own).int_at("added") == 0
+    1 => expect correct(unit, card).status() == 204
+    2 => expect submit(unit, [drawn, Card { ..copy card, party_size: 9 }]).status() == 409
+    3 => {
+      expect unit.delete("/cards/{card.serial}").status() == 204
+      saved.retain(other => other != card)
+      return [card]
+    }
+    else => {
+      corrected = Card { ..drawn, serial: card.serial }
+      expect correct(unit, corrected).status() == 204
+      saved = saved.filter(other => other != card) + [corrected]
+      if corrected != card { return [card, corrected] }
+    }
+  }
+
+  []
+}
+
+test "a listing shows its first page's cards once, or is stopped by a change near them" (
+  seed: u64,
+) {
+  set_time_limit(2m)
+  with_server(() => {
+    var rng = random.new(seed), saved = crowd(seed, 8), serial = saved.size
+    send_all(saved)
+    units = Map.of(samples.islands().keys(), code => (code, replace_token(code)))
+    for _ in 0..4 {
+      from = 1 + rng.below(3)
+      to = from + rng.below(4)
+      expected = arrivals_among(saved, from, to)
+      var may_stop = false
+      shown = cards_listed(from, to, () => {
+        serial += 1
+        near = Card { ..crowd(seed, serial + 1)[serial], serial: "{serial}" }
+        drawn = match rng.below(4) {
+          0 => Card { ..near, arrived: day(from - 20), departed: day(from - 8) }
+          1 => Card { ..near, arrived: day(to + 8), departed: day(to + 20) }
+          else => near
+        }
+
+        changed = write_something(edit rng, units, edit saved, drawn)
+        if changed.any(card => card.departed >= day(from - 7) and card.arrived <= day(to + 7)) {
+          may_stop = true
+        }
+      })
+
+      if shown is some(cards) { expect cards == expected } else { expect may_stop }
+    }
+  })
+}
+
+// Neither rival has a day in the period, but each splits the trip.
+test "a rival on the day before or after the period can't make a listing show a card twice" {
+  cards = [stay("US>AG>MS", 10, 10, "a"), stay("AG>MS>US", 10, 12, "m")]
+  with_cards(cards, (antigua, montserrat) => {
+    (unit, rival) = each(
+      (antigua, stay("US>AG>MS", -300, 9, "rival")),
+      (montserrat, stay("AG>MS>US", 11, 300, "rival")),
+    )
+    shown = cards_listed(10, 10, () => expect submit(unit, [rival]).status() == 200)
+    expect shown is none or shown == cards
+  })
+}
+
+test "a listing that's read while two units write shows the cards of one moment once" {
+  set_time_limit(5m)
+  (kitts, arrival) = (stay("US>KN>US", 2, 4, "k"), on_montserrat("m"))
+  with_three_islands([kitts, arrival], montserrat => {
+    (antigua, late) = (replace_token("AG"), on_antigua("a"))
+    (shown, _) = simulate(
+      only: [],
+      () => tasks.all(
+        () => cards_listed(1, 31, () => {}),
+        () => tasks.map_index(2, at => {
+          reply = if at == 0 { submit(antigua, [late]) } else { submit(montserrat, [arrival]) }
+          expect reply.status() == 200
+        }),
+      ),
+    )
+
+    expect shown is none or shown == [kitts, arrival] or shown == [late, kitts, arrival]
   })
 }
 
