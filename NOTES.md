@@ -27,6 +27,8 @@
 12. `day_visits=exclude` changes neither `gateways` nor the visitor nights, in all or for any island.
 13. It lowers each island's arrivals by exactly the people on its day visits in the period.
 14. Without it, every answer is what it was before there was such an option.
+15. A finished listing of trips shows each of the period's cards exactly once, as they stood at its
+    first page, whatever was written meanwhile.
 
 ## Other rules
 - A period includes both of its dates. A card counts in the period of its arrival, with all of its
@@ -48,6 +50,8 @@
   has a party outside 1 to 10,000, or names its own island as a port.
 - A serial is 1 to 64 letters, digits, hyphens or underscores. A withdrawn card's serial is free again.
 - A unit's writes take turns. A read that began before its token was replaced may still finish.
+- A listing of trips is stopped even by a change that was undone, or that left its trips as they were.
+  One that goes on shows the stays outside its period, and the trips' ends, as they are at each page.
 - Only a code's form is checked, and not that ISO 3166 lists it. An island can't be renamed or removed.
 
 ### Details

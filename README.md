@@ -79,6 +79,11 @@ may be the day visit between two stays of one party.
 A list takes `limit`, and `after` with the last page's `next`. It ends when there's no `next`, and a
 page of trips or open cards may be short or empty before then.
 
+A listing of trips shows the period's cards as they stood at its first page. If a stay that comes within
+a day of the period is added, corrected or withdrawn after that, the next page gets 409 `list_changed`,
+and the office has to start again. A repeat, a correction that changes nothing and a refused write don't
+stop it. The other lists go on through any change.
+
 Trips are worked out from the cards for each request. On four cores, a report on a million cards took
 5 to 6 s and about 650 MB. With details it took 7 to 8 s and about 700 MB, and 7 s when they were all on
 one crossing. Excluding day visits took about the same memory and some 10% longer, or some 40% longer
@@ -89,7 +94,8 @@ any one caller. The rest wait their turn, and get 504 if they aren't done in two
 
 Each page of trips or open cards chains two months of every island's cards or more, whatever its
 `limit`. That took 1 to 2 s at a million cards a year, so use `limit=1000` to list a long period. A small
-island's page may span a year, and then costs as much as that year's report.
+island's page may span a year, and then costs as much as that year's report. A page of trips
+also counts the writes to its period, which took 0.1 s if a million cards had been sent one at a time.
 
 ## Limits
 
@@ -121,6 +127,7 @@ The claims are at the top of the functions in src/, and the longer proofs are in
 - They're the trips that chaining every card would give, though only some of the cards are read. Each
   card that arrived in the period is in exactly one of them.
 - A trip doesn't depend on the order of the cards, or on the dates asked about.
+- If two of the period's cards fit, any rival for their link has a stay within a day of the period.
 
 **The usual report,** which includes day visits (src/report.stet, src/visitors.stet, src/gateways.stet
 and src/circuits.stet):
@@ -186,6 +193,8 @@ but `outside`, and each of its sides is as its trip shows it.
 - How `day_visits=` is read and shown, and that the replies without it are as they were before.
 - That the pages of `GET /trips` show each trip once, and those of `GET /open-cards` each of the unit's
   own open cards once, in order.
+- That a listing of trips which ends has its first page's cards once, whatever is written between its
+  pages, and that only a change near its period stops it. The database's triggers record each change.
 - How details are checked, spelled and saved, and that older cards have them blank.
 - That the replies for cards with no details are as they were before there were details.
 - Which country a port is in, which decides whether an end is `missing` or `outside`.

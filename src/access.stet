@@ -100,3 +100,11 @@ pub fn cards_to_change(edit tx: Tx, unit: Unit) -> sql.Writable<Cards> {
 
 // Every island's, for chaining. package.stet lets only region.stet call this.
 pub fn every_card() -> sql.Rows<Cards> { Cards.whole().shared().read_only() }
+
+pub type CardChanges {}
+CardChanges is tables.Shared { name = "card_change" }
+
+// Only the database's own triggers write these.
+pub fn card_changes(_office: Staff<Caller>) -> sql.Rows<CardChanges> {
+  CardChanges.rows().read_only()
+}

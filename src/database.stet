@@ -49,5 +49,34 @@ pub Migrations is db.Schema {
             check (arrived_by ~ '^[A-Z0-9]\{1,16}$' and departed_by ~ '^[A-Z0-9]\{1,16}$') not valid
         """,
     ),
+    // Each statement that changes cards leaves a row with the days of their stays, both before and
+    // after. Rows are only added, since units that shared a counter would conflict over it.
+    db.step(
+      "create_card_change",
+      """
+        create table card_change (days datemultirange not null);
+        create index card_change_by_days on card_change using gist (days);
+
+        create function note_stays() returns trigger language plpgsql as $$ begin
+          insert into card_change
+            select range_agg(daterange(arrived, departed, '[]')) from stays having count(*) > 0;
+          return null;
+        end $$;
+        create trigger card_added after insert on card
+          referencing new table as stays execute function note_stays();
+        create trigger card_removed after delete on card
+          referencing old table as stays execute function note_stays();
+
+        create function note_corrections() returns trigger language plpgsql as $$ begin
+          insert into card_change
+            select range_agg(daterange(arrived, departed, '[]'))
+            from ((table earlier except table later) union (table later except table earlier)) stays
+            having count(*) > 0;
+          return null;
+        end $$;
+        create trigger card_corrected after update on card
+          referencing old table as earlier new table as later execute function note_corrections()
+        """,
+    ),
   ]
 }

@@ -1114,6 +1114,17 @@ test "a listing that's read while two units write shows the cards of one moment 
   })
 }
 
+test "a listing's damaged cursor is refused, and one without its count can't go on" {
+  with_cards([on_antigua("a"), on_montserrat("m")], (_, _) => {
+    next = office().get(first_page).text_at("next")
+    for wrong in ["nonsense", "{next}x", next[..next.size - 3], "2.", "."] {
+      expect office().get("{first_page}&after={wrong}").status() == 400
+    }
+
+    expect_list_changed(office().get("{first_page}&after={next.cut('.').1 else ""}"))
+  })
+}
+
 test "a unit's cards and open cards are paged on through changes" {
   with_cards([on_antigua("a"), on_antigua("b")], (antigua, _) => {
     list = each("/cards?limit=1", "/open-cards?{january}&limit=1")

@@ -74,6 +74,21 @@ spec fn Window.has(self, cohort: Cohort, card: Card) -> Bool {
   card.is_in(cohort) and card.departed.day_number() >= @first and card.arrived.day_number() <= @last
 }
 
+// Which of the period's cards share a trip depends only on the stays that overlap these days.
+pub fn Period.days_of_rivals(self) -> Window {
+  claim every earlier: Card {
+    every later: Card {
+      if fits(earlier, later) and @has(earlier) and @has(later) {
+        every rival: Card {
+          if fits(earlier, rival) or fits(rival, later) { result.has(later.cohort(), rival) }
+        }
+      }
+    }
+  }
+
+  Window { first: @from.day_number() - 1, last: @to.day_number() + 1 }
+}
+
 // The proofs stop at this call, since they can't see what a query returns.
 fn fetch<E>(
   cohort: Cohort,

@@ -5,6 +5,7 @@ import json { Json }
 import server/db { Page, Tx }
 import server/http { SignedIn, Staff }
 import server/owned
+import server/row
 import server/slots
 import server/verbs { Verbs }
 import ./access { Caller, Unit }
@@ -64,15 +65,45 @@ fn trips_during(edit tx: Tx, page: [Card]) -> List<Trip> {
 
 data TripView is Json { start: End, end: End, nights: Int, cards: List<Card> }
 
-fn list_trips(_: Staff<Caller>, period: Period, paging: owned.Wanted<1000>) -> Page<TripView> {
-  read_in_turn(tx => page_of_trips(edit tx, period, paging.page()))
+fn list_trips(office: Staff<Caller>, period: Period, paging: owned.Wanted<1000>) -> Page<TripView> {
+  read_in_turn(tx => {
+    page = page_of_unchanged_cards(edit tx, office, period, paging.page())
+    trips_opened_by(edit tx, page, period)
+  })
 }
 
-// This pages through the period's cards, and shows each trip at its first card in the period. So a
-// page may have fewer trips than its limit, or none, without being the last.
-fn page_of_trips(edit tx: Tx, period: Period, wanted: db.PageRequest) -> Page<TripView> {
+// A page of the period's cards. Fails with 409 if, since the first page, a card has changed that
+// could move one of them to another trip. For that, a cursor starts with a count of such changes.
+fn page_of_unchanged_cards(
+  edit tx: Tx,
+  office: Staff<Caller>,
+  period: Period,
+  wanted: db.PageRequest,
+) -> Page<Card> {
+  days = period.days_of_rivals()
+  changes = row.required(tx.one<Int>("""
+    select count(*) from {access.card_changes(office)}
+    where days && daterange(
+      date '1970-01-01' + {days.first}::int, date '1970-01-01' + {days.last}::int, '[]')
+    """))
+
   rows = access.every_card().where("arrived between {period.from} and {period.to}")
-  page = tx.page<Card>(rows, "arrived, island, serial", wanted)
+  after = wanted.after.map(cursor => copy (cursor.cut('.').1 else cursor))
+  page =
+    tx.page<Card>(rows, "arrived, island, serial", db.PageRequest { after, limit: wanted.limit })
+  if wanted.after is some(cursor) and not cursor.starts_with("{changes}.") {
+    fail error.conflict(
+      "cards have changed since the first page, so start again from there",
+      code: "list_changed",
+    )
+  }
+
+  Page { items: page.items, next: page.next.map(place => "{changes}.{place}") }
+}
+
+// Each trip is shown at its first card in the period. So a page may have fewer trips than its
+// limit, or none, without being the last.
+fn trips_opened_by(edit tx: Tx, page: Page<Card>, period: Period) -> Page<TripView> {
   found = trips_during(edit tx, page.items)
   by_opening_card = Map.of(found, trip => {
     (
