@@ -933,6 +933,55 @@ test "a circuit of day visits takes no place among those that are asked for" {
   })
 }
 
+// ## UK for GB
+
+// A British couple's two cards, with MS's in the given spelling.
+fn british_couple(spelling: Str) -> List<Card> {
+  [
+    Card { ..stay("GB>AG>MS", 1, 3), home_country: "GB" },
+    Card { ..stay("AG>MS>{spelling}", 3, 8), home_country: spelling },
+  ]
+}
+
+fn expect_one_british_couple(antigua: TestClient, montserrat: TestClient) {
+  reply = office().get("/report?{january}")
+  expect figures() == "2 to 2, 10 nights, 0 unresolved" and reply.int_at("trips.complete") == 1
+  expect reply.json_at("circuits.0.islands") == `["AG","MS"]`
+  expect open_cards_of(antigua).is_empty() and open_cards_of(montserrat).is_empty()
+  expect montserrat.get("/cards/1").body == json.encode(british_couple("GB")[1])
+  for spelling in ["GB", "UK"] {
+    expect submit(montserrat, british_couple(spelling)[1..]).body == `{"added":0,"already_had":1}`
+  }
+}
+
+test "a couple is counted once if one unit writes GB and the next writes UK" {
+  with_cards(british_couple("UK"), expect_one_british_couple)
+}
+
+// Starts the server on the rows of a build that took UK as it was written.
+fn with_rows_from_before_gb(inserts: [Sql], scene: fn()) {
+  test_db.run(main, database.Migrations.steps[..5], inserts: inserts, scene)
+}
+
+test "a couple whose cards were saved with GB and UK is counted once" {
+  inserts: [Sql] = [
+    "insert into island (code, name) values ('AG', 'Antigua'), ('MS', 'Montserrat')",
+    "insert into card values ('AG', '1', '2027-01-01', '2027-01-03', 2, 'GB', 'GB', 'MS')",
+    "insert into card values ('MS', '1', '2027-01-03', '2027-01-08', 2, 'UK', 'AG', 'UK')",
+  ]
+  with_rows_from_before_gb(inserts, () => {
+    expect_one_british_couple(replace_token("AG"), replace_token("MS"))
+  })
+}
+
+test "UK can't be registered as an island, though GB and codes like it can" {
+  with_server(() => {
+    refused = add_island(office(), "UK")
+    expect refused.status() == 400 and refused.text_at("field") == "code"
+    for code in ["GB", "UK-A", "UA"] { expect add_island(office(), code).text_at("code") == code }
+  })
+}
+
 // ## Writes during a listing
 
 const first_page: Str = "/trips?from=2027-01-01&to=2027-01-31&limit=1"
