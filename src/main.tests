@@ -982,6 +982,77 @@ test "UK can't be registered as an island, though GB and codes like it can" {
   })
 }
 
+// Sends `cards`, and then each again and as a correction. `spell` is given each body to rewrite.
+// Returns every reply, and then all that can be read of the cards.
+fn answers_about(cards: [Card], spell: fn(Str) -> Text) -> List<Text> {
+  units = Map.of(["AG", "GB", "MS"], code => (code, add_unit(code)))
+  var replies = List<Reply>()
+  for card in cards + cards {
+    replies.push(units[card.island].post("/cards", spell(batch_of([card]))))
+  }
+
+  for card in cards[..cards.size / 2] {
+    replies.push(units[card.island].put("/cards/{card.serial}", spell(answers_on(card).finish())))
+  }
+
+  for _, unit in units {
+    for path in ["/cards", "/open-cards?{january}", "/report?{january}", stayovers_in_january] {
+      replies.push(unit.get(path))
+    }
+  }
+
+  replies.push(office().get("/trips?{january}"))
+  replies.map(reply => "{reply.status()} {reply.body}")
+}
+
+test "writing UK for any of the GBs in any write changes no answer" (seed: u64) {
+  set_time_limit(2m)
+
+  // GB is an island here too, so that some cards link there, and some name it as their own port.
+  in_gb = crowd(seed, 8).map(card => {
+    json.decode<Card>(json.encode(card).replace("US", "GB").replace("KN", "GB"))
+  })
+
+  var rng = random.new(seed), answers = List<List<Text>>()
+  for spellings in [["GB", "GB"], ["GB", "UK"]] {
+    with_server(() => {
+      answers.push(answers_about(in_gb, body => {
+        parts = body.split_text("GB").list()
+        parts[0] + parts[1..].map(part => "{spellings[rng.below(2)]}{part}").join("")
+      }))
+    })
+  }
+
+  expect answers[1] == answers[0]
+}
+
+test "each UK on a saved card reads as GB, on any island, and no other code changes" {
+  inserts: [Sql] = [
+    "insert into island (code, name) values ('AG', 'Antigua'), ('GB', 'Britain'), ('UK', 'Kingdom')",
+    """
+      insert into card
+      select code, concat_ws('_', home, previous, next), '2027-01-01', '2027-01-01', 2,
+        home, previous, next
+      from island, unnest('\{GB,UK,US}'::text[]) home,
+        unnest('\{GB,UK,UK-A}'::text[]) previous, unnest('\{GB,UK,UK-A}'::text[]) next
+      where code not in (previous, next)
+      """,
+  ]
+  with_rows_from_before_gb(inserts, () => {
+    for (code, count) in [("AG", 27), ("GB", 12), ("UK", 12)] {
+      cards = json.parse(replace_token(code).get("/cards").body).at("items").decode<List<Card>>()
+      expect cards.size == count
+      for card in cards {
+        expect card.island == code
+          and "{card.home_country}_{card.previous_port}_{card.next_port}_"
+            == "{card.serial}_".replace("UK_", "GB_")
+      }
+    }
+
+    expect trips_in(january).sum(trip => trip.count("_")) == 2 * 51
+  })
+}
+
 // ## Writes during a listing
 
 const first_page: Str = "/trips?from=2027-01-01&to=2027-01-31&limit=1"
