@@ -8,6 +8,10 @@
   eight. The report says 4 to 8. No other figure is affected, nor is the low end where no such join
   lowers it. The alternative is a range that can lie wholly above the true number. In a made-up year
   with 358,038 stayover visitors, it began at 358,996, where this one begins at 357,650.
+- **What should become of an island that was already registered as `UK`?** It keeps its code, its token
+  and its cards, since an island can't be renamed. But a port of `UK` now means `GB`, so no other island's
+  card can link to its cards, and a party that stayed there is counted again. The alternative is to move
+  its cards to `GB`, which may be registered too.
 
 ## Rules that must always hold
 1. Each card belongs to exactly one trip.
@@ -29,6 +33,7 @@
 14. Without it, every answer is what it was before there was such an option.
 15. A finished listing of trips shows each of the period's cards exactly once, as they stood at its
     first page, whatever was written meanwhile.
+16. Writing `UK` for `GB` changes no answer about cards.
 
 ## Other rules
 - A period includes both of its dates. A card counts in the period of its arrival, with all of its
@@ -52,6 +57,8 @@
 - A unit's writes take turns. A read that began before its token was replaced may still finish.
 - A listing of trips is stopped even by a change that was undone, or that left its trips as they were.
   One that goes on shows the stays outside its period, and the trips' ends, as they are at each page.
+- Only the whole code `UK` means `GB`, so `UK-A` isn't `GB-A`, nor a part of `GB`. A card that an island
+  registered as `GB` once saved with the port `UK` is kept, and names its own island until it's corrected.
 - Only a code's form is checked, and not that ISO 3166 lists it. An island can't be renamed or removed.
 
 ### Details

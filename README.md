@@ -14,6 +14,9 @@ would fit **disagree** if they give different years, or name their journey diffe
 don't fit. A blank rules nothing out. A detail may be a slip of the pen, so the range still allows that
 such cards are one party's. NOTES.md has the finer rules.
 
+`UK` as a home country or a port means `GB`, and is saved and shown as `GB`. No island can be registered
+as `UK`.
+
 ## Running it
 
 Build it with `stet build`, and start it on Postgres 14 or later. It makes its own tables.
@@ -176,7 +179,8 @@ but `outside`, and each of its sides is as its trip shows it.
 
 - The database's key refuses a second card under an island's serial.
 - The database refuses a card with a bad length of stay, party size or detail, or with its own island
-  as a port. The routes check these first, so as to name the field.
+  as a port. The routes check these first, so as to name the field. It also refuses a card that still
+  has `UK` for `GB`.
 - Each write checks its token again in its own transaction, and locks it until the commit.
 - Each card that's read from the database is checked against its type, and so can't leave before it
   arrives.
@@ -196,6 +200,7 @@ but `outside`, and each of its sides is as its trip shows it.
 - That a listing of trips which ends has its first page's cards once, whatever is written between its
   pages, and that only a change near its period stops it. The database's triggers record each change.
 - How details are checked, spelled and saved, and that older cards have them blank.
+- That `UK` gives the same answers as `GB`, also on cards that were saved with it.
 - That the replies for cards with no details are as they were before there were details.
 - Which country a port is in, which decides whether an end is `missing` or `outside`.
 - That a card counts once, despite repeats, races and crashes.

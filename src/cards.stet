@@ -44,14 +44,18 @@ fn Answers.checked(self, island: Str, prefix: Str = "") -> Answers {
     refuse("{prefix}departed", "must be within 366 nights of the arrival")
   }
 
-  if @previous_port == island { refuse("{prefix}previous_port", "can't be this island") }
-  if @next_port == island { refuse("{prefix}next_port", "can't be this island") }
+  (previous_port, next_port) = (places.as_saved(@previous_port), places.as_saved(@next_port))
+  if previous_port == island { refuse("{prefix}previous_port", "can't be this island") }
+  if next_port == island { refuse("{prefix}next_port", "can't be this island") }
   if @birth_year is some(year) and year > @arrived.year {
     refuse("{prefix}birth_year", "can't be after the year of arrival")
   }
 
   Answers {
     ..self,
+    home_country: places.as_saved(@home_country),
+    previous_port,
+    next_port,
     arrived_by: passage_in(@arrived_by else "", "{prefix}arrived_by"),
     departed_by: passage_in(@departed_by else "", "{prefix}departed_by"),
   }

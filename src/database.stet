@@ -78,5 +78,33 @@ pub Migrations is db.Schema {
           referencing old table as earlier new table as later execute function note_corrections()
         """,
     ),
+    // A card from an island that's registered as GB may have had UK as a port. It's kept, so the
+    // check on ports is lifted for the update, and then only covers later writes.
+    db.step(
+      "refuse_uk",
+      """
+        alter table card
+          drop constraint card_check, drop constraint card_check1,
+          add constraint no_uk
+            check ('UK' not in (home_country, previous_port, next_port)) not valid
+        """,
+    ),
+    db.step(
+      "respell_uk",
+      """
+        update card
+        set home_country = case home_country when 'UK' then 'GB' else home_country end,
+          previous_port = case previous_port when 'UK' then 'GB' else previous_port end,
+          next_port = case next_port when 'UK' then 'GB' else next_port end
+        where 'UK' in (home_country, previous_port, next_port)
+        """,
+    ),
+    db.step(
+      "refuse_own_port",
+      """
+        alter table card
+          add constraint no_own_port check (island not in (previous_port, next_port)) not valid
+        """,
+    ),
   ]
 }

@@ -20,7 +20,8 @@ fn list_islands(_: SignedIn<Caller>, paging: owned.Wanted<100>) -> Page<Island> 
 }
 
 type Name = Text where 1 <= it.char_count() <= 100
-data NewIsland is Json { code: Place, name: Name }
+type NewCode = Place where it == places.as_saved(it), "must be GB, and not UK"
+data NewIsland is Json { code: NewCode, name: Name }
 
 fn add_island(office: Staff<Caller>, edit tx: Tx, new: NewIsland) -> Created<Island> {
   Created(

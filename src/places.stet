@@ -1,5 +1,5 @@
-// The codes that name countries and islands. Each has one spelling, so cards can be compared by
-// them.
+// The codes that name countries and islands. Each is saved in one spelling, so cards can be
+// compared by them.
 
 fn is_capitals(text: Str) -> Bool { text.bytes.all(byte => byte is 'A'..='Z') }
 
@@ -29,6 +29,11 @@ test is_place {
   "BQ-"     => false
   "BQ-SABA" => false
   "BQ-S-"   => false
+}
+
+// UK is often written for GB.
+pub fn as_saved(code: Place) -> Place {
+  if code == "UK" { "GB" } else { code }
 }
 
 pub fn country_of(place: Str) -> Str { place.cut('-').0 }
