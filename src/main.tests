@@ -373,6 +373,48 @@ test "a stream of batches can't keep the office from replacing their token" {
   })
 }
 
+// ## Withdrawn cards
+
+fn expect_withdrawn(reply: Reply, at: Int) {
+  expect reply.status() == 409 and reply.text_at("code") == "serial_withdrawn"
+  expect reply.text_at("field") == "cards[{at}].serial"
+}
+
+fn cards_and_nights() -> (Int, Int) {
+  reply = office().get("/report?{january}")
+  (reply.int_at("cards"), reply.int_at("visitor_nights"))
+}
+
+test "a batch with a withdrawn serial is refused whole, on that island only" {
+  (a1, a2) = (stay("US>AG>US", 1, 3, "a1"), stay("US>AG>US", 2, 5, "a2"))
+  with_cards([a1, a2], (antigua, montserrat) => {
+    expect antigua.delete("/cards/a2").status() == 204
+    expect_withdrawn(submit(antigua, [stay("US>AG>US", 4, 6, "a3"), a1, a2]), 2)
+    expect antigua.get("/cards/a3").status() == 404
+
+    scenarios.kill()
+    scenarios.start([])
+    expect_withdrawn(submit(antigua, [stay("US>AG>MS", 7, 9, "a2")]), 0)
+    expect cards_and_nights() == (1, 4)
+    expect antigua.get("/cards/a2").status() == 404 and antigua.delete("/cards/a2").status() == 404
+
+    theirs = stay("US>MS>US", 2, 5, "a2")
+    expect correct(montserrat, theirs).status() == 404
+    expect submit(montserrat, [theirs]).int_at("added") == 1
+  })
+}
+
+test "a correction brings back a withdrawn card, and not one that was never sent" {
+  with_cards([stay("US>AG>US", 1, 3, "a1"), stay("US>AG>US", 2, 5, "a2")], (antigua, _) => {
+    corrected = stay("US>AG>US", 2, 6, "a2")
+    expect antigua.delete("/cards/a2").status() == 204
+    expect correct(antigua, corrected).status() == 204
+    expect cards_and_nights() == (2, 12)
+    expect submit(antigua, [corrected]).body == `{"added":0,"already_had":1}`
+    expect correct(antigua, stay("US>AG>US", 2, 6, "a9")).status() == 404
+  })
+}
+
 // ## Details
 
 // Adds `fields`, as they're written, to the last card of a batch or to a correction.
