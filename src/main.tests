@@ -415,6 +415,81 @@ test "a correction brings back a withdrawn card, and not one that was never sent
   })
 }
 
+// Each serial that a unit has used has its card, or none if that was withdrawn.
+fn expect_batch(unit: TestClient, batch: [Card], edit used: Map<Text, Card?>) {
+  reply = submit(unit, batch)
+  if batch.find_where(card => used.get(card.serial) is some(none)) is some(at) {
+    return expect_withdrawn(reply, at)
+  }
+
+  var after = copy used
+  for card in batch {
+    if after.get_or_insert(card.serial, card) != card {
+      expect reply.status() == 409 and reply.text_at("code") == "serial_taken"
+      return
+    }
+  }
+
+  expect reply.int_at("added") == after.size - used.size
+  used = after
+}
+
+test "after any writes, a unit has the cards that it sent or corrected, and none that it withdrew" (
+  seed: u64,
+) {
+  set_time_limit(2m)
+  with_cards([], (antigua, montserrat) => {
+    var rng = random.new(seed), used = [Map<Text, Card?>(), Map<Text, Card?>()]
+    for _ in 0..30 {
+      at = rng.below(2)
+      (unit, route) = if at == 0 { (antigua, "US>AG>US") } else { (montserrat, "US>MS>US") }
+      edit own = used[at]
+      batch = List.filled_by(1 + rng.below(3), _ => {
+        stay(route, 1, 2 + rng.below(4) / 3, "{rng.below(3)}")
+      })
+
+      serial = batch[0].serial
+      match rng.below(4) {
+        0 => {
+          is_there = own.get(serial) is some(some(_))
+          expect unit.delete("/cards/{serial}").status() == (if is_there { 204 } else { 404 })
+          if is_there { own[serial] = none }
+        }
+        1 => {
+          expect correct(unit, batch[0]).status() == (if own.has(serial) { 204 } else { 404 })
+          if own.has(serial) { own[serial] = batch[0] }
+        }
+        else => expect_batch(unit, batch, edit own)
+      }
+
+      left = own.filter_map((_, card) => card).sorted_by(card => card.serial[..])
+      expect unit.get("/cards").json_at("items") == json.encode(left)
+    }
+  })
+}
+
+// Each of the withdrawal's queries takes 2 seconds, so the batch can begin between any two of them.
+test "a batch that begins at any step of a withdrawal doesn't bring the card back" {
+  with_cards([], (antigua, _) => {
+    for step in 0..6 {
+      card = on_antigua("{step}")
+      _ = submit(antigua, [card])
+      scenarios.set_peer("sql", :slow(2s))
+      (withdrawal, repeat) = tasks.all(
+        () => antigua.delete("/cards/{step}"),
+        () => {
+          _ = tasks.sleep(1s + 2s * step)
+          scenarios.set_peer("sql", :ok)
+          submit(antigua, [card])
+        },
+      )
+
+      expect withdrawal.status() == 204 and saved_cards() == 0
+      if repeat.status() != 200 { expect_withdrawn(repeat, 0) }
+    }
+  })
+}
+
 // ## Details
 
 // Adds `fields`, as they're written, to the last card of a batch or to a correction.
