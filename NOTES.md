@@ -34,6 +34,7 @@
 15. A finished listing of trips shows each of the period's cards exactly once, as they stood at its
     first page, whatever was written meanwhile.
 16. Writing `UK` for `GB` changes no answer about cards.
+17. No batch brings back a withdrawn card.
 
 ## Other rules
 - A period includes both of its dates. A card counts in the period of its arrival, with all of its
@@ -53,7 +54,9 @@
 - A trip with two kinds of open end counts once: as doubtful first, then mismatch, then missing.
 - A card is refused if it leaves before it arrives, is longer than 366 nights, is dated before 1900,
   has a party outside 1 to 10,000, or names its own island as a port.
-- A serial is 1 to 64 letters, digits, hyphens or underscores. A withdrawn card's serial is free again.
+- A serial is 1 to 64 letters, digits, hyphens or underscores. A withdrawn card's serial stays used,
+  unless it was withdrawn before the service kept those. Nothing else of the card is kept.
+- A batch is refused for a bad card first, then for a withdrawn serial, and then for one that's taken.
 - A unit's writes take turns. A read that began before its token was replaced may still finish.
 - A listing of trips is stopped even by a change that was undone, or that left its trips as they were.
   One that goes on shows the stays outside its period, and the trips' ends, as they are at each page.

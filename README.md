@@ -70,10 +70,10 @@ may be the day visit between two stays of one party.
 | `POST /islands` | Office | Registers an island under a code such as `BB` or `BQ-SA`. Cards name ports by these codes |
 | `POST /islands/:code/token` | Office | Makes the unit's token, and ends its last one |
 | `GET /islands` | Both | Lists the islands |
-| `POST /cards` | Unit | Saves up to 10,000 cards, all or none. `serial` is the unit's own number for a card. The details are optional, and a flight such as `li-521` is saved as `LI521`. A repeat is counted once, and a different card under a used serial gets 409 |
+| `POST /cards` | Unit | Saves up to 10,000 cards, all or none. `serial` is the unit's own number for a card. The details are optional, and a flight such as `li-521` is saved as `LI521`. A repeat is counted once, and a different card under a used serial gets 409 `serial_taken`. Any card under a withdrawn serial gets 409 `serial_withdrawn` |
 | `GET /cards`, `GET /cards/:serial` | Unit | Reads its own cards |
-| `PUT /cards/:serial` | Unit | Corrects a card. The body is the card without its `serial`, and a detail that it leaves out becomes blank |
-| `DELETE /cards/:serial` | Unit | Withdraws a card |
+| `PUT /cards/:serial` | Unit | Corrects a card, or brings back one that was withdrawn. The body is the card without its `serial`, and a detail that it leaves out becomes blank |
+| `DELETE /cards/:serial` | Unit | Withdraws a card. Its serial stays used on that island, so sending a file again can't undo this |
 | `GET /open-cards?from=&to=` | Unit | Lists its own cards to check, of those that arrived in the period. An item has the `card`, and what's `before` and `after` it: `linked`, or else what its trip shows at that end. It's listed if either is `doubtful`, `mismatch` or `missing` |
 | `GET /trips?from=&to=` | Office | Lists the whole trips that have an arrival in the period. A trip's `start` and `end` are each `outside`, `doubtful` (some card fits), `mismatch` (none fits, but some card disagrees) or `missing` (the island named has no card that fits or disagrees) |
 | `GET /report?from=&to=` | Both | Visitors, circuits and gateways. `circuits=` sets how many are shown, 20 by default. `day_visits=` is `include`, the default, or `exclude` |
@@ -204,6 +204,7 @@ but `outside`, and each of its sides is as its trip shows it.
 - That the replies for cards with no details are as they were before there were details.
 - Which country a port is in, which decides whether an end is `missing` or `outside`.
 - That a card counts once, despite repeats, races and crashes.
+- That no batch brings back a withdrawn card, even one that races with the withdrawal.
 - That a replaced token changes no card, and that a stream of writes can't hold off its replacement.
 - That one caller's reads don't crowd out the others, and that a report outlasts a long pause.
 - That no unit can read or change another's cards, or learn of one from a refusal. The report and

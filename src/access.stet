@@ -86,16 +86,27 @@ Cards is tables.OfMember {
 
 pub fn own_cards(unit: Unit) -> sql.Rows<Cards> { Cards.readable(unit.caller.owner()) }
 
+// The serials of withdrawn cards, which stay used.
+pub type Withdrawals {}
+
+Withdrawals is tables.OfMember {
+  name = "withdrawal"
+  member_column = "island"
+}
+
+pub data OwnRows { cards: sql.Writable<Cards>, withdrawals: sql.Writable<Withdrawals> }
+
 // Fails with 401 if the unit's token has been replaced since it signed in. Otherwise it can't be
 // replaced until `tx` ends. A unit's writes take turns at that lock, since if they shared it, a
 // stream of them could keep the office waiting.
-pub fn cards_to_change(edit tx: Tx, unit: Unit) -> sql.Writable<Cards> {
+pub fn rows_to_change(edit tx: Tx, unit: Unit) -> OwnRows {
   _ = tx.one<Text>("""
     select code from {Islands.whole().shared()} where token_hash = {unit.caller.id.token_hash}
     for no key update
     """)
     else fail error.new(401, code: "token_replaced")
-  Cards.writable(unit.caller.owner())
+  owner = unit.caller.owner()
+  OwnRows { cards: Cards.writable(owner), withdrawals: Withdrawals.writable(owner) }
 }
 
 // Every island's, for chaining. package.stet lets only region.stet call this.

@@ -87,14 +87,22 @@ fn submit(unit: Unit, edit tx: Tx, batch: Batch) -> Receipt {
     new.answers.value = new.answers.value.checked(unit.island(), "cards[{at}].")
   }
 
-  own = access.cards_to_change(edit tx, unit)
-  added = tx.insert_all_new_and_count(own, "island, serial", cards)
+  own = access.rows_to_change(edit tx, unit)
+  serials = cards.map(new => new.serial)
+  withdrawn =
+    Set.of(tx.all<Text>("select serial from {own.withdrawals} where serial = any({serials})"))
+  if serials.find_where(serial => withdrawn.has(serial)) is some(at) {
+    conflict =
+      error.conflict("was withdrawn, and only PUT brings it back", code: "serial_withdrawn")
+    fail error.with_field(conflict, "cards[{at}].serial")
+  }
+
+  added = tx.insert_all_new_and_count(own.cards, "island, serial", cards)
 
   // Reading the cards back would conflict with the batches that are waiting for their turn.
   if added == cards.size { return Receipt { added, already_had: 0 } }
 
-  serials = cards.map(new => new.serial)
-  rows = tx.all<NewCard>("select * from {own} where serial = any({serials})")
+  rows = tx.all<NewCard>("select * from {own.cards} where serial = any({serials})")
   saved = Map.of(rows, row => (row.serial, row.answers.value))
   for at, new in cards {
     if saved[new.serial] != new.answers.value {
@@ -114,11 +122,16 @@ fn show_card(unit: Unit, serial: Serial) -> Card {
   error.found(db.one<Card>("select * from {access.own_cards(unit)} where serial = {serial}"))
 }
 
+// This is also the only way to bring back a withdrawn card.
 fn correct(unit: Unit, edit tx: Tx, serial: Serial, written: Answers) {
   answers = written.checked(unit.island())
-  own = access.cards_to_change(edit tx, unit)
+  own = access.rows_to_change(edit tx, unit)
+  if tx.execute_and_count("delete from {own.withdrawals} where serial = {serial}") > 0 {
+    return tx.insert(own.cards, NewCard { serial, answers: format.Flat { value: answers } })
+  }
+
   tx.must_change("""
-    update {own}
+    update {own.cards}
     set arrived = {answers.arrived}, departed = {answers.departed},
       party_size = {answers.party_size}, home_country = {answers.home_country},
       previous_port = {answers.previous_port}, next_port = {answers.next_port},
@@ -129,6 +142,11 @@ fn correct(unit: Unit, edit tx: Tx, serial: Serial, written: Answers) {
 }
 
 fn withdraw(unit: Unit, edit tx: Tx, serial: Serial) {
-  own = access.cards_to_change(edit tx, unit)
-  tx.must_change("delete from {own} where serial = {serial}")
+  own = access.rows_to_change(edit tx, unit)
+  tx.must_change("delete from {own.cards} where serial = {serial}")
+
+  // It's there already if an older copy of the server took the card back in a batch.
+  tx.execute(
+    "insert into {own.withdrawals} (serial) values ({serial}) on conflict (island, serial) do nothing"
+  )
 }

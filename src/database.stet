@@ -106,5 +106,14 @@ pub Migrations is db.Schema {
           add constraint no_own_port check (island not in (previous_port, next_port)) not valid
         """,
     ),
+    db.step(
+      "create_withdrawal",
+      """
+        create table withdrawal (
+          island text not null references island,
+          serial text not null,
+          primary key (island, serial))
+        """,
+    ),
   ]
 }

@@ -202,7 +202,7 @@ test "a unit reads, corrects and withdraws its own cards, and nobody else's" {
   })
 }
 
-test "a change to a card leaves another island's with that serial, and a withdrawal frees it" {
+test "a change to a card leaves another island's with that serial, even once it's withdrawn" {
   with_server(() => {
     (antigua, montserrat) = (add_unit("AG"), add_unit("MS"))
     (theirs, again) = (stay("AG>MS>US", 5, 9), stay("US>AG>KN", 2, 3))
@@ -210,7 +210,7 @@ test "a change to a card leaves another island's with that serial, and a withdra
     _ = submit(montserrat, [theirs])
     expect correct(antigua, stay("US>AG>BB", 1, 2)).status() == 204
     expect antigua.delete("/cards/1").status() == 204
-    expect submit(antigua, [again]).int_at("added") == 1
+    expect correct(antigua, again).status() == 204
     expect antigua.get("/cards/1").body == json.encode(again)
     expect montserrat.get("/cards/1").body == json.encode(theirs)
   })
@@ -248,20 +248,18 @@ test "a repeat, a correction and a withdrawal at once act as if they took turns"
       else => antigua.delete("/cards/1")
     }))
 
-    expect replies[2].status() == 204
-    repeat = if replies[0].status() == 200 {
-      "added {replies[0].int_at("added")}"
+    expect replies[1].status() == 204 and replies[2].status() == 204
+    if replies[0].status() == 200 {
+      expect replies[0].int_at("added") == 0
     } else {
-      "{replies[0].status()}"
+      expect replies[0].status() == 409
+      expect replies[0].text_at("code") is "serial_taken" | "serial_withdrawn"
     }
 
+    // The repeat may come anywhere, so what's left depends only on the order of the other two.
     left = json.parse(antigua.get("/cards").body).at("items").decode<List<Card>>()
-    expect match (repeat[..], replies[1].status()) {
-      ("added 0", 204 | 404) | ("409", 204) => left.is_empty()
-      ("added 1", 404) => left == [card]
-      ("added 1", 204) => left == [card] or left == [corrected]
-      else => false
-    }
+    expect left.is_empty() or left == [corrected]
+    expect submit(antigua, [corrected]).status() == (if left.is_empty() { 409 } else { 200 })
   })
 }
 
