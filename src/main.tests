@@ -1369,6 +1369,38 @@ test "a unit's cards and open cards are paged on through changes" {
   })
 }
 
+// ## Options
+
+fn expect_refused(client: TestClient, path: Str, field: Str) {
+  reply = client.get(path)
+  expect (path, reply.status()) == (path, 400) and reply.text_at("field") == field
+}
+
+test "an option that a route doesn't take is refused, and named" {
+  with_server(() => {
+    antigua = add_unit("AG")
+    expect_refused(antigua, "/report?{january}&day-visits=exclude", "day-visits")
+    expect_refused(antigua, "/report?{january}&island=AG", "island")
+    expect_refused(office(), "/trips?{january}&day_visits=exclude", "day_visits")
+    expect_refused(antigua, "/open-cards?{january}&day_visits=exclude", "day_visits")
+    expect_refused(antigua, "/cards?from=2027-01-01", "from")
+    expect antigua.get("/report?{january}&circuits=5&day_visits=exclude").status() == 200
+  })
+}
+
+test "the wrong token is refused before an unknown option" {
+  with_server(() => {
+    antigua = add_unit("AG")
+    for path in ["/report", "/trips", "/open-cards", "/cards"] {
+      expect anonymous().get("{path}?island=AG").status() == 401
+    }
+
+    expect antigua.get("/trips?island=AG").status() == 403
+    expect office().get("/open-cards?island=AG").status() == 403
+    expect office().get("/cards?island=AG").status() == 403
+  })
+}
+
 // ## A busy server
 
 // Each cohort is a query, so with these cards January's trips take 40 seconds to read.
