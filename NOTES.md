@@ -60,6 +60,7 @@
 - A unit's writes take turns. A read that began before its token was replaced may still finish.
 - A listing of trips is stopped even by a change that was undone, or that left its trips as they were.
   One that goes on shows the stays outside its period, and the trips' ends, as they are at each page.
+- An unknown option is refused even if it has no value, and ahead of a known one that's bad or missing.
 - Only the whole code `UK` means `GB`, so `UK-A` isn't `GB-A`, nor a part of `GB`. A card that an island
   registered as `GB` once saved with the port `UK` is kept, and names its own island until it's corrected.
 - Only a code's form is checked, and not that ISO 3166 lists it. An island can't be renamed or removed.
@@ -89,7 +90,7 @@
 - The low end is the fewest people who could have made the trips that remain. A trip that's left out
   adds nobody, but may join two that remain, for one party only.
 - The reply has `"day_visits": "exclude"`. `include` is the same as no option, and adds no field. Any
-  other value gets 400, even an empty one. Other routes ignore it, as they do any unknown name.
+  other value gets 400, even an empty one.
 
 ### Settled by the owner
 - A card is one stay, and not one border crossing.

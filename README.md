@@ -79,6 +79,9 @@ may be the day visit between two stays of one party.
 | `GET /report?from=&to=` | Both | Visitors, circuits and gateways. `circuits=` sets how many are shown, 20 by default. `day_visits=` is `include`, the default, or `exclude` |
 | `GET /healthz` | Anyone | Says whether the server is up |
 
+`GET /report`, `/trips`, `/open-cards` and `/cards` refuse a name in the query that they don't take, with
+400 and that name as the `field`. The other routes ignore one.
+
 A list takes `limit`, and `after` with the last page's `next`. It ends when there's no `next`, and a
 page of trips or open cards may be short or empty before then.
 
@@ -195,6 +198,7 @@ but `outside`, and each of its sides is as its trip shows it.
   and without day visits. There's one exception: in the usual report, day visits on one date that could
   be joined in a circle may add nobody to the low end, which is then too low.
 - How `day_visits=` is read and shown, and that the replies without it are as they were before.
+- That an unknown option is refused, after the token is checked.
 - That the pages of `GET /trips` show each trip once, and those of `GET /open-cards` each of the unit's
   own open cards once, in order.
 - That a listing of trips which ends has its first page's cards once, whatever is written between its

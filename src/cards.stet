@@ -5,11 +5,12 @@ import json { Json }
 import sql { Row }
 import time
 import server/db { Page, Tx }
-import server/http
+import server/http { Later }
 import server/owned
 import server/verbs { Verbs }
 import ./access { Caller, Unit }
 import ./card { BirthYear, Card, Day, PartySize, Passage, Serial, max_nights }
+import ./options
 import ./places { Country, Place }
 
 pub fn add_routes(edit router: http.Router<Caller>) {
@@ -114,8 +115,9 @@ fn submit(unit: Unit, edit tx: Tx, batch: Batch) -> Receipt {
   Receipt { added, already_had: cards.size - added }
 }
 
-fn list_cards(unit: Unit, paging: owned.Wanted<1000>) -> Page<Card> {
-  db.page<Card>(access.own_cards(unit), "serial", paging.page())
+fn list_cards(unit: Unit, request: http.Request, paging: Later<owned.Wanted<1000>>) -> Page<Card> {
+  options.allow_only(request, ["limit", "after"])
+  db.page<Card>(access.own_cards(unit), "serial", paging.read().page())
 }
 
 fn show_card(unit: Unit, serial: Serial) -> Card {

@@ -1032,8 +1032,6 @@ test "a report says so if it excludes day visits, and any other word is refused"
       refused = office().get("/report?{january}&day_visits={wrong}")
       expect refused.status() == 400 and refused.text_at("field") == "day_visits"
     }
-
-    expect trips_in("{january}&day_visits=exclude") == trips_in(january)
   })
 }
 

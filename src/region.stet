@@ -3,7 +3,7 @@
 import error
 import json { Json }
 import server/db { Page, Tx }
-import server/http { SignedIn, Staff }
+import server/http { Later, SignedIn, Staff }
 import server/owned
 import server/row
 import server/slots
@@ -12,6 +12,7 @@ import ./access { Caller, Unit }
 import ./card { Card, Cohort, max_nights }
 import ./compute
 import ./open_cards { OpenCard }
+import ./options
 import ./period { Period }
 import ./report { DayVisits, Report }
 import ./trips { End, Trip }
@@ -65,9 +66,16 @@ fn trips_during(edit tx: Tx, page: [Card]) -> List<Trip> {
 
 data TripView is Json { start: End, end: End, nights: Int, cards: List<Card> }
 
-fn list_trips(office: Staff<Caller>, period: Period, paging: owned.Wanted<1000>) -> Page<TripView> {
+fn list_trips(
+  office: Staff<Caller>,
+  request: http.Request,
+  dates: Later<Period>,
+  paging: Later<owned.Wanted<1000>>,
+) -> Page<TripView> {
+  options.allow_only(request, ["from", "to", "limit", "after"])
+  (period, wanted) = (dates.read(), paging.read().page())
   read_in_turn(tx => {
-    page = page_of_unchanged_cards(edit tx, office, period, paging.page())
+    page = page_of_unchanged_cards(edit tx, office, period, wanted)
     trips_opened_by(edit tx, page, period)
   })
 }
@@ -121,10 +129,17 @@ fn trips_opened_by(edit tx: Tx, page: Page<Card>, period: Period) -> Page<TripVi
 }
 
 // This pages through all of the unit's cards in the period, so a page may be short here too.
-fn list_open_cards(unit: Unit, period: Period, paging: owned.Wanted<1000>) -> Page<OpenCard> {
+fn list_open_cards(
+  unit: Unit,
+  request: http.Request,
+  dates: Later<Period>,
+  paging: Later<owned.Wanted<1000>>,
+) -> Page<OpenCard> {
+  options.allow_only(request, ["from", "to", "limit", "after"])
+  (period, wanted) = (dates.read(), paging.read().page())
   read_in_turn(tx => {
     rows = access.own_cards(unit).where("arrived between {period.from} and {period.to}")
-    page = tx.page<Card>(rows, "arrived, serial", paging.page())
+    page = tx.page<Card>(rows, "arrived, serial", wanted)
     found = trips_during(edit tx, page.items)
     Page { items: compute.aside(() => open_cards.among(page.items, found)), next: page.next }
   })
@@ -132,7 +147,14 @@ fn list_open_cards(unit: Unit, period: Period, paging: owned.Wanted<1000>) -> Pa
 
 data Detail is http.Query { circuits: Size = 20, day_visits: DayVisits = :include }
 
-fn show_report(_: SignedIn<Caller>, period: Period, detail: Detail) -> Report {
+fn show_report(
+  _: SignedIn<Caller>,
+  request: http.Request,
+  dates: Later<Period>,
+  choices: Later<Detail>,
+) -> Report {
+  options.allow_only(request, ["from", "to", "circuits", "day_visits"])
+  (period, detail) = (dates.read(), choices.read())
   read_in_turn(tx => {
     islands = read_islands(edit tx)
     found = read_trips(edit tx, period, islands)
