@@ -45,6 +45,35 @@ test "the office registers each island once, under a well-formed code" {
   })
 }
 
+test "an island's name can't be only white space, and any other is kept as it's written" {
+  with_server(() => {
+    for name in ["", " ", "\t", "\u{A0}", " \r\n\u{3000}", "\u{200B}"] {
+      refused =
+        office().post("/islands", json.object().text("code", "BB").text("name", name).finish())
+      expect refused.status() == 400 and refused.text_at("field") == "name"
+    }
+
+    expect office().get("/islands").int_at("items.size") == 0
+    for (code, name) in [
+      ("BB", "Barbados"),
+      ("CW", "Curaçao"),
+      ("LC", "Saint Lucia"),
+      ("MS", " M "),
+    ] {
+      added =
+        office().post("/islands", json.object().text("code", code).text("name", name).finish())
+      expect added.status() == 201 and added.text_at("name") == name
+    }
+  })
+}
+
+test "an island that was registered under a blank name stays as it is" {
+  inserts: [Sql] = ["insert into island (code, name) values ('BB', ' ')"]
+  test_db.run(main, database.Migrations.steps[..5], inserts: inserts, () => {
+    expect replace_token("BB").get("/islands").json_at("items") == `[{"code":"BB","name":" "}]`
+  })
+}
+
 // Returns the island's statistics unit, with its new token.
 fn replace_token(code: Str) -> TestClient {
   with_token(code, office().post("/islands/{code}/token", "").text_at("token"))
