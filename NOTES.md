@@ -63,6 +63,8 @@
 - An unknown option is refused even if it has no value, and ahead of a known one that's bad or missing.
 - Only the whole code `UK` means `GB`, so `UK-A` isn't `GB-A`, nor a part of `GB`. A card that an island
   registered as `GB` once saved with the port `UK` is kept, and names its own island until it's corrected.
+- An island's name is 1 to 100 characters, and isn't trimmed. It can't be only white space, which
+  includes zero-width spaces.
 - Only a code's form is checked, and not that ISO 3166 lists it. An island can't be renamed or removed.
 
 ### Details

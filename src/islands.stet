@@ -19,7 +19,8 @@ fn list_islands(_: SignedIn<Caller>, paging: owned.Wanted<100>) -> Page<Island> 
   db.page<Island>(access.islands(), "code", paging.page())
 }
 
-type Name = Text where 1 <= it.char_count() <= 100
+type ShortText = Text where 1 <= it.char_count() <= 100
+type Name = ShortText where not it.is_blank(), "can't be only white space"
 type NewCode = Place where it == places.as_saved(it), "must be GB, and not UK"
 data NewIsland is Json { code: NewCode, name: Name }
 
