@@ -1,13 +1,6 @@
 # Notes
 
 ## Open questions
-- **May the low end with `day_visits=exclude` join trips through day visits that are left out?** It
-  does, since rule 4 outranks the ticket, which works `visitors` out from the remaining trips alone.
-  Say two couples stay on AG, visit MS on the same day and go back to AG. Every link is doubtful, so the
-  four stays on AG remain, and none fits another. From those alone, four people would show as exactly
-  eight. The report says 4 to 8. No other figure is affected, nor is the low end where no such join
-  lowers it. The alternative is a range that can lie wholly above the true number. In a made-up year
-  with 358,038 stayover visitors, it began at 358,996, where this one begins at 357,650.
 - **What should become of an island that was already registered as `UK`?** It keeps its code, its token
   and its cards, since an island can't be renamed. But a port of `UK` now means `GB`, so no other island's
   card can link to its cards, and a party that stayed there is counted again. The alternative is to move
@@ -27,14 +20,16 @@
 9. One caller's reads can't stop the others from writing, or from getting their reports.
 10. Cards that disagree are never linked to each other, and a blank never rules a card out.
 11. Where no card has details, every answer is what it was before there were details, apart from
-    `"with_mismatch": 0`.
+    `"with_mismatch": 0` and the exceptions below.
 12. `day_visits=exclude` changes neither `gateways` nor the visitor nights, in all or for any island.
 13. It lowers each island's arrivals by exactly the people on its day visits in the period.
-14. Without it, every answer is what it was before there was such an option.
+14. Without it, every answer is what it was before there was such an option, with the same exceptions.
 15. A finished listing of trips shows each of the period's cards exactly once, as they stood at its
     first page, whatever was written meanwhile.
 16. Writing `UK` for `GB` changes no answer about cards.
 17. No batch brings back a withdrawn card.
+
+Rules 15 to 17 outrank rules 11 and 14, and so do the refusals of unknown options and blank names.
 
 ## Other rules
 - A period includes both of its dates. A card counts in the period of its arrival, with all of its
@@ -114,3 +109,9 @@
 - The units are trusted not to find out each other's details by trial. One could, by correcting a
   made-up card until `GET /open-cards` stops saying `mismatch`.
 - A link that was made stays made, even if a slip of the pen made it. The range doesn't allow for that.
+- The low end with `day_visits=exclude` may join trips through day visits that are left out. Two couples
+  who stay on AG, visit MS on the same day and go back to AG show as 4 to 8 visitors, and not as 8.
+- Registering an island changes the trips, circuits and gateways of past periods.
+- A missing card on an island of the party's own country goes unmarked.
+- `LI0521` and `NA` are flights that disagree with `LI521`.
+- A date in the future is accepted.

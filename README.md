@@ -26,6 +26,7 @@ Build it with `stet build`, and start it on Postgres 14 or later. It makes its o
 
 To try it on a development database, use `kit/bin/with-database tmp/main &` as the second line.
 `HOST` and `PORT` default to 127.0.0.1 and 8080, and `HOSTS` lists the names that it answers to.
+Stop older copies when you upgrade, since they don't keep withdrawn serials used.
 
 The regional office holds `ADMIN_TOKEN`. It registers the islands, and gives each unit a token:
 
@@ -110,6 +111,13 @@ also counts the writes to its period, which took 0.1 s if a million cards had be
   away a party's birth year or flight.
 - **A link that was made stays made, even if a slip of the pen made it.** The range keeps every link,
   so a false one can put the true number of visitors outside it.
+- **Registering an island changes the trips, circuits and gateways of past periods.** A party that came
+  from there no longer came from `outside`, and its card there is `missing` until the unit sends it.
+- **A missing card on an island of the party's own country goes unmarked.** A couple from BQ who came
+  from BQ-SE are taken to live there, so their trip may show as complete.
+- **`LI0521` and `NA` are flights that disagree with `LI521`.** So units should spell flights alike, and
+  leave unknown ones blank.
+- **A date in the future is accepted.** A stay that's typed as 2072 is saved, and is in no report for 2027.
 
 ## What's proved
 
