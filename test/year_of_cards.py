@@ -21,11 +21,20 @@ HOMES = ["US"] * 10 + ["GB"] * 3 + ["CA"] * 3 + ["FR", "DE", "NL", "BR"]
 ALL_TIME = "from=1900-01-01&to=9999-12-31"
 
 
-def call(path, token, body=None):
+def call(path, token, body=None, method=None):
     data = None if body is None else json.dumps(body).encode()
     headers = {"authorization": f"Bearer {token}", "content-type": "application/json"}
-    with urllib.request.urlopen(urllib.request.Request(os.environ["URL"] + path, data, headers)) as reply:
-        return json.load(reply)
+    request = urllib.request.Request(os.environ["URL"] + path, data, headers, method=method)
+    with urllib.request.urlopen(request) as reply:
+        return None if reply.status == 204 else json.load(reply)
+
+
+def refusal_of(path, token, body=None):
+    try:
+        call(path, token, body)
+    except urllib.error.HTTPError as refusal:
+        return refusal.code, json.load(refusal)
+    raise SystemExit(f"{path} wasn't refused")
 
 
 def timed(label, action):
@@ -122,12 +131,20 @@ def check_day_trips(tokens):
 
 def check_largest_batch(token, card):
     batch = [card | {"serial": f"{number:x>64}"} for number in range(BATCH + 1)]
-    try:
-        call("/cards", token, {"cards": batch})
-        raise SystemExit("an oversized batch was taken")
-    except urllib.error.HTTPError as refusal:
-        assert refusal.code == 400, refusal
+    assert refusal_of("/cards", token, {"cards": batch})[0] == 400
     assert timed("largest batch", lambda: call("/cards", token, {"cards": batch[:BATCH]}))["added"] == BATCH
+
+    # A listing goes on through that batch's repeat, but not through the withdrawal of its last card.
+    listing = f"/trips?{ALL_TIME}&limit=1"
+    second_page = f"{listing}&after={call(listing, ADMIN_TOKEN)['next']}"
+    assert call("/cards", token, {"cards": batch[:BATCH]})["added"] == 0
+    timed("a page of all the trips", lambda: call(second_page, ADMIN_TOKEN))
+    call(f"/cards/{batch[BATCH - 1]['serial']}", token, method="DELETE")
+    status, error = refusal_of(second_page, ADMIN_TOKEN)
+    assert (status, error["code"]) == (409, "list_changed")
+
+    status, error = refusal_of("/cards", token, {"cards": batch[:BATCH]})
+    assert (status, error["code"], error["field"]) == (409, "serial_withdrawn", f"cards[{BATCH - 1}].serial")
 
 
 def check_long_pause(token):
