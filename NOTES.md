@@ -50,7 +50,7 @@ Rules 15 to 17 outrank rules 11 and 14, and so do the refusals of unknown option
 - A card is refused if it leaves before it arrives, is longer than 366 nights, is dated before 1900,
   has a party outside 1 to 10,000, or names its own island as a port.
 - A serial is 1 to 64 letters, digits, hyphens or underscores. A withdrawn card's serial stays used,
-  unless it was withdrawn before the service kept those. Nothing else of the card is kept.
+  unless it was withdrawn before the service kept those. The card itself is deleted.
 - A batch is refused for a bad card first, then for a withdrawn serial, and then for one that's taken.
 - A unit's writes take turns. A read that began before its token was replaced may still finish.
 - A listing of trips is stopped even by a change that was undone, or that left its trips as they were.
