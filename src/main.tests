@@ -12,29 +12,16 @@ import server/two_worlds
 import ./card { Card }
 import ./model
 import ./period { Period }
-import ./samples { born, crowd, day, stay, with_details }
+import ./samples { born, crowd, day, in_cohort, on_antigua, on_montserrat, stay, with_details }
+import ./scenes/calls {
+  add_island, answers_on, batch_of, correct, figures, january, office, open_cards_of, replace_token,
+  saved_cards, stayovers_in_january, submit, trips_in,
+}
+import ./scenes/setup { add_unit, send_all, with_cards, with_server, with_three_islands }
 import ./trips { End, Trip }
 import ./report
 
-with scenarios
-
-const admin_token: Str = "the office's token for tests"
-
-// The test database accepts any client, so its password is empty.
-with Keys, KeyChecks =
-  FakeKeys.with_keys([("DATABASE_URL", "".bytes), ("ADMIN_TOKEN", admin_token.bytes)])
-
-fn with_server(scene: fn()) { test_db.run(main, database.Migrations.steps, scene) }
-
-fn with_token(name: Str, token: Str) -> TestClient {
-  as_user(name).with_header("authorization", "Bearer {token}")
-}
-
-fn office() -> TestClient { with_token("office", admin_token) }
-
-fn add_island(client: TestClient, code: Str) -> Reply {
-  client.post("/islands", json.object().text("code", code).text("name", "Isle {code}").finish())
-}
+with scenarios, Keys, KeyChecks = setup.fake_keys()
 
 test "the office registers each island once, under a well-formed code" {
   with_server(() => {
@@ -74,17 +61,6 @@ test "an island that was registered under a blank name stays as it is" {
   })
 }
 
-// Returns the island's statistics unit, with its new token.
-fn replace_token(code: Str) -> TestClient {
-  with_token(code, office().post("/islands/{code}/token", "").text_at("token"))
-}
-
-// Registers an island, and returns its statistics unit.
-fn add_unit(code: Str) -> TestClient {
-  expect add_island(office(), code).status() == 201
-  replace_token(code)
-}
-
 test "only the office hands out tokens, and a new token ends the last one" {
   with_server(() => {
     barbados = add_unit("BB")
@@ -99,29 +75,6 @@ test "only the office hands out tokens, and a new token ends the last one" {
 }
 
 // ## Cards
-
-fn answers_on(card: Card) -> json.Writer {
-  var answers = json.object()
-    .text("arrived", "{card.arrived}")
-    .text("departed", "{card.departed}")
-    .int("party_size", card.party_size)
-    .text("home_country", card.home_country)
-    .text("previous_port", card.previous_port)
-    .text("next_port", card.next_port)
-  if card.birth_year is some(year) { answers = answers.int("birth_year", year) }
-  if card.arrived_by is some(code) { answers = answers.text("arrived_by", code) }
-  if card.departed_by is some(code) { answers = answers.text("departed_by", code) }
-  answers
-}
-
-fn batch_of(cards: [Card]) -> Text {
-  items = cards.map(card => answers_on(card).text("serial", card.serial).finish())
-  `{"cards":[` + items.join(",") + "]}"
-}
-
-fn submit(unit: TestClient, cards: [Card]) -> Reply { unit.post("/cards", batch_of(cards)) }
-
-fn saved_cards() -> Int { test_db.rows("select * from card").size }
 
 test "a card that's sent twice is counted once" {
   with_server(() => {
@@ -201,10 +154,6 @@ test "a batch that's sent again after a crash or a lost reply is saved whole, an
     expect saved_cards() == 2 or (saved_cards() == 0 and first.end is not :status(200))
     expect submit(antigua, cards).status() == 200 and saved_cards() == 2
   })
-}
-
-fn correct(unit: TestClient, card: Card) -> Reply {
-  unit.put("/cards/{card.serial}", answers_on(card).finish())
 }
 
 test "a unit reads, corrects and withdraws its own cards, and nobody else's" {
@@ -628,21 +577,6 @@ test "a card that was saved before there were details has them blank" {
 
 // ## Trips
 
-const january: Str = "from=2027-01-01&to=2027-01-31"
-
-// Each trip's serials, as in "a-b", from every page.
-fn trips_in(dates: Str, limit: Int = 1000) -> List<Text> {
-  var found = List<Text>(), after = ""
-  loop {
-    page = json.parse(office().get("/trips?{dates}&limit={limit}&after={after}").body)
-    for trip in page.at("items").items() {
-      found.push(trip.at("cards").decode<List<Card>>().map(card => card.serial).join("-"))
-    }
-
-    after = page.at("next").opt_text() else return found
-  }
-}
-
 test "a late rival opens a link, and a correction or a withdrawal settles it" {
   with_server(() => {
     (antigua, montserrat) = (add_unit("AG"), add_unit("MS"))
@@ -752,20 +686,6 @@ test "a report that's read during writes adds up" {
 
 // ## Open cards
 
-// Each open card's serial and sides, as in "a linked missing", from every page.
-fn open_cards_of(unit: TestClient, dates: Str = january, limit: Int = 1000) -> List<Text> {
-  var found = List<Text>(), after = ""
-  loop {
-    page = json.parse(unit.get("/open-cards?{dates}&limit={limit}&after={after}").body)
-    for item in page.at("items").items() {
-      serial = item.at("card").at("serial").text()
-      found.push("{serial} {item.at("before").text()} {item.at("after").text()}")
-    }
-
-    after = page.at("next").opt_text() else return found
-  }
-}
-
 test "a unit's open cards are listed once, by arrival and then serial, however they're paged" {
   with_server(() => {
     (antigua, montserrat) = (add_unit("AG"), add_unit("MS"))
@@ -802,28 +722,6 @@ test "only a unit has open cards, for a period that makes sense" {
 }
 
 // ## Parties on one crossing
-
-fn on_antigua(serial: Str) -> Card { stay("US>AG>MS", 1, 3, serial) }
-fn on_montserrat(serial: Str) -> Card { stay("AG>MS>US", 3, 8, serial) }
-
-// Registers AG and MS, and runs `scene` with their units once each has sent its own of `cards`.
-fn with_cards(cards: [Card], scene: fn(TestClient, TestClient)) {
-  with_server(() => {
-    (antigua, montserrat) = (add_unit("AG"), add_unit("MS"))
-    expect submit(antigua, cards.filter(card => card.island == "AG")).status() == 200
-    expect submit(montserrat, cards.filter(card => card.island == "MS")).status() == 200
-    scene(antigua, montserrat)
-  })
-}
-
-// January's visitors, and AG's certain and unresolved nights elsewhere.
-fn figures() -> Text {
-  reply = office().get("/report?{january}")
-  expect reply.text_at("gateways.0.island") == "AG"
-  "{reply.int_at("visitors.low")} to {reply.int_at("visitors.high")}, "
-    + "{reply.int_at("gateways.0.nights_elsewhere")} nights, "
-    + "{reply.int_at("gateways.0.unresolved_nights_elsewhere")} unresolved"
-}
 
 fn expect_two_complete_trips(antigua: TestClient, montserrat: TestClient) {
   expect trips_in(january) == ["a1-m1", "a2-m2"]
@@ -939,19 +837,6 @@ test "a mismatch with a card from before the period doesn't widen its range" {
 }
 
 // ## Stayover visitors
-
-const stayovers_in_january: Str = "/report?from=2027-01-01&to=2027-01-31&day_visits=exclude"
-
-// Registers AG, KN and MS, and runs `scene` with MS's unit once each has sent its own of `cards`.
-fn with_three_islands(cards: [Card], scene: fn(TestClient)) {
-  with_server(() => {
-    for code in ["AG", "KN", "MS"] {
-      expect submit(add_unit(code), cards.filter(card => card.island == code)).status() == 200
-    }
-
-    scene(replace_token("MS"))
-  })
-}
 
 fn counts_in(reply: Reply) -> Text {
   "{reply.int_at("cards")} cards, {reply.int_at("arrivals")} arrivals, "
@@ -1528,14 +1413,6 @@ test "whichever route one caller floods with reads, a unit can still write and g
 
 // ## The server against the plain version
 
-// Registers the samples' islands, and has each unit send its own of `cards`.
-fn send_all(cards: [Card]) {
-  for code in samples.islands() {
-    own = cards.filter(card => card.island == code)
-    expect submit(add_unit(code), own).int_at("added") == own.size
-  }
-}
-
 // The server reads each cohort's cards by itself, in a window of dates. `all_trips` come from the
 // plain version, which saw every card at once.
 fn expect_trips_of(all_trips: [Trip], from: Int, to: Int) {
@@ -1566,12 +1443,6 @@ fn expect_trips_of(all_trips: [Trip], from: Int, to: Int) {
     expect open_cards_of(replace_token(code), dates) == model.open_cards(own, all_trips)
       .map(((card, before, after)) => "{card.serial} {before} {after}")
   }
-}
-
-fn in_cohort(cards: [Card], home_country: Str, party_size: Int) -> List<Card> {
-  cards.map(card => {
-    Card { ..card, serial: "{home_country}-{party_size}-{card.serial}", home_country, party_size }
-  })
 }
 
 // Each party's size is its distance from the period, so it's read in a window of its own. One of

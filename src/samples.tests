@@ -59,3 +59,14 @@ pub fn with_details(seed: u64, cards: [Card]) -> List<Card> {
 }
 
 pub fn born(year: BirthYear, card: Card) -> Card { Card { ..card, birth_year: year } }
+
+// The two stays of one couple's trip.
+pub fn on_antigua(serial: Str) -> Card { stay("US>AG>MS", 1, 3, serial) }
+pub fn on_montserrat(serial: Str) -> Card { stay("AG>MS>US", 3, 8, serial) }
+
+// The same stays, of another kind of party and under serials of their own.
+pub fn in_cohort(cards: [Card], home_country: Str, party_size: Int) -> List<Card> {
+  cards.map(card => {
+    Card { ..card, serial: "{home_country}-{party_size}-{card.serial}", home_country, party_size }
+  })
+}
