@@ -17,7 +17,7 @@ import ./scenes/calls {
   add_island, answers_on, batch_of, correct, figures, january, office, open_cards_of, replace_token,
   saved_cards, stayovers_in_january, submit, trips_in,
 }
-import ./scenes/setup { add_unit, send_all, with_cards, with_server, with_three_islands }
+import ./scenes/setup { add_unit, Units, three_islands, with_cards, with_islands, with_server }
 import ./trips { End, Trip }
 import ./report
 
@@ -77,8 +77,7 @@ test "only the office hands out tokens, and a new token ends the last one" {
 // ## Cards
 
 test "a card that's sent twice is counted once" {
-  with_server(() => {
-    (antigua, montserrat) = (add_unit("AG"), add_unit("MS"))
+  with_cards([], (antigua, montserrat) => {
     (a, b) = (stay("US>AG>MS", 1, 5, "a"), stay("US>AG>MS", 1, 5, "b"))
     expect submit(antigua, [a]).body == `{"added":1,"already_had":0}`
     expect submit(antigua, [b, a, b]).body == `{"added":1,"already_had":2}`
@@ -157,8 +156,7 @@ test "a batch that's sent again after a crash or a lost reply is saved whole, an
 }
 
 test "a unit reads, corrects and withdraws its own cards, and nobody else's" {
-  with_server(() => {
-    (antigua, montserrat) = (add_unit("AG"), add_unit("MS"))
+  with_cards([], (antigua, montserrat) => {
     (a, b) = (stay("US>AG>MS", 1, 5, "a"), stay("US>AG>MS", 2, 6, "b"))
     _ = submit(antigua, [b, a])
     page = antigua.get("/cards?limit=1")
@@ -181,8 +179,7 @@ test "a unit reads, corrects and withdraws its own cards, and nobody else's" {
 }
 
 test "a change to a card leaves another island's with that serial, even once it's withdrawn" {
-  with_server(() => {
-    (antigua, montserrat) = (add_unit("AG"), add_unit("MS"))
+  with_cards([], (antigua, montserrat) => {
     (theirs, again) = (stay("AG>MS>US", 5, 9), stay("US>AG>KN", 2, 3))
     _ = submit(antigua, [stay("US>AG>MS", 1, 5)])
     _ = submit(montserrat, [theirs])
@@ -578,8 +575,7 @@ test "a card that was saved before there were details has them blank" {
 // ## Trips
 
 test "a late rival opens a link, and a correction or a withdrawal settles it" {
-  with_server(() => {
-    (antigua, montserrat) = (add_unit("AG"), add_unit("MS"))
+  with_cards([], (antigua, montserrat) => {
     _ = submit(montserrat, [stay("AG>MS>US", 5, 9, "b")])
     expect office().get("/trips?{january}").text_at("items.0.start") == "missing"
 
@@ -600,8 +596,7 @@ test "a late rival opens a link, and a correction or a withdrawal settles it" {
 }
 
 test "a trip is listed whole and once, however the period and the pages cut it" {
-  with_server(() => {
-    (antigua, montserrat) = (add_unit("AG"), add_unit("MS"))
+  with_cards([], (antigua, montserrat) => {
     _ = submit(antigua, [
       stay("US>AG>MS", -356, 10, "a"),
       stay("MS>AG>MS", 12, 200, "c"),
@@ -628,8 +623,7 @@ test "only the office sees trips, for a period that makes sense" {
 // ## The report
 
 test "the report tells visitors from arrivals, for any unit" {
-  with_server(() => {
-    (antigua, montserrat) = (add_unit("AG"), add_unit("MS"))
+  with_cards([], (antigua, montserrat) => {
     _ = submit(antigua, [stay("US>AG>MS", 1, 5, "a"), stay("MS>AG>US", 9, 9, "c")])
     _ = submit(montserrat, [stay("AG>MS>AG", 5, 9, "b")])
     reply = montserrat.get("/report?{january}")
@@ -648,8 +642,7 @@ test "the report tells visitors from arrivals, for any unit" {
 }
 
 test "a circuit that crosses three months is whole in each, while their nights add up" {
-  with_server(() => {
-    (antigua, montserrat) = (add_unit("AG"), add_unit("MS"))
+  with_cards([], (antigua, montserrat) => {
     _ = submit(antigua, [stay("US>AG>MS", -60, 10, "a"), stay("MS>AG>US", 70, 75, "c")])
     _ = submit(montserrat, [stay("AG>MS>AG", 10, 70, "b")])
     months = [
@@ -670,11 +663,14 @@ test "a circuit that crosses three months is whole in each, while their nights a
 }
 
 test "a report that's read during writes adds up" {
-  with_server(() => {
-    units = [add_unit("AG"), add_unit("MS")]
+  with_islands(["AG", "MS"], [], units => {
     cards = [stay("US>AG>MS", 1, 5), stay("AG>MS>US", 5, 9)]
     replies = simulate(only: [], () => tasks.map_index(3, at => {
-      if at < 2 { submit(units[at], [cards[at]]) } else { office().get("/report?{january}") }
+      if at < 2 {
+        submit(units[cards[at].island], [cards[at]])
+      } else {
+        office().get("/report?{january}")
+      }
     }))
 
     seen = replies[2].int_at("cards")
@@ -687,8 +683,7 @@ test "a report that's read during writes adds up" {
 // ## Open cards
 
 test "a unit's open cards are listed once, by arrival and then serial, however they're paged" {
-  with_server(() => {
-    (antigua, montserrat) = (add_unit("AG"), add_unit("MS"))
+  with_cards([], (antigua, montserrat) => {
     first = born(1960, stay("US>AG>MS", 1, 3, "z"))
     _ = submit(antigua, [
       stay("MS>AG>US", 31, 40, "a"),
@@ -848,7 +843,7 @@ fn a_stay_and_a_cruise() -> List<Card> {
 }
 
 test "a cruise is left out of a report that excludes day visits" {
-  with_three_islands(a_stay_and_a_cruise(), _ => {
+  with_islands(three_islands, a_stay_and_a_cruise(), _ => {
     reply = office().get(stayovers_in_january)
     expect counts_in(reply) == "1 cards, 2 arrivals, 2 to 2 visitors"
     expect reply.int_at("visitor_nights") == 14 and reply.int_at("trips.complete") == 1
@@ -865,7 +860,7 @@ test "a cruise is left out of a report that excludes day visits" {
 
 test "a day visit between two stays is no arrival, but is still on their circuit" {
   cards = [stay("US>AG>MS", 1, 5), stay("AG>MS>AG", 5, 5), stay("MS>AG>US", 5, 9, "2")]
-  with_three_islands(cards, _ => {
+  with_islands(three_islands, cards, _ => {
     reply = office().get(stayovers_in_january)
     expect counts_in(reply) == "2 cards, 4 arrivals, 2 to 2 visitors"
     expect reply.int_at("trips.complete") == 1
@@ -881,7 +876,7 @@ test "two couples who make that trip together may still be four people" {
     stay("AG>MS>AG", 5, 5, couple),
     stay("MS>AG>US", 5, 9, "{couple}2"),
   ])
-  with_three_islands(cards, _ => {
+  with_islands(three_islands, cards, _ => {
     reply = office().get(stayovers_in_january)
     expect counts_in(reply) == "4 cards, 8 arrivals, 4 to 8 visitors"
     expect reply.int_at("trips.with_doubtful_link") == 4
@@ -889,7 +884,7 @@ test "two couples who make that trip together may still be four people" {
 }
 
 test "an island where a party only changed planes is still its gateway" {
-  with_three_islands([stay("US>AG>MS", 3, 3), stay("AG>MS>US", 3, 8)], _ => {
+  with_islands(three_islands, [stay("US>AG>MS", 3, 3), stay("AG>MS>US", 3, 8)], _ => {
     reply = office().get(stayovers_in_january)
     expect counts_in(reply) == "1 cards, 2 arrivals, 2 to 2 visitors"
     expect reply.json_at("islands.0") == `{"island":"AG","cards":0,"arrivals":0,"visitor_nights":0}`
@@ -902,7 +897,7 @@ test "an island where a party only changed planes is still its gateway" {
 
 test "a day visit that's left out is still a rival for a link" {
   cards = [stay("US>AG>MS", 3, 3), stay("AG>MS>US", 3, 8), stay("US>AG>MS", 1, 3, "2")]
-  with_three_islands(cards, _ => {
+  with_islands(three_islands, cards, _ => {
     reply = office().get(stayovers_in_january)
     expect counts_in(reply) == "2 cards, 4 arrivals, 2 to 4 visitors"
     expect reply.json_at("circuits") == "[]"
@@ -918,7 +913,7 @@ test "a day visit that's left out is still a rival for a link" {
 }
 
 test "a trip remains in the month of its stay, and not in that of its day visit" {
-  with_three_islands([stay("US>AG>MS", -3, 2), stay("AG>MS>US", 2, 2)], _ => {
+  with_islands(three_islands, [stay("US>AG>MS", -3, 2), stay("AG>MS>US", 2, 2)], _ => {
     reply = office().get(stayovers_in_january)
     expect counts_in(reply) == "0 cards, 0 arrivals, 0 to 0 visitors"
     expect reply.json_at("circuits") == "[]"
@@ -933,8 +928,8 @@ test "a trip remains in the month of its stay, and not in that of its day visit"
 }
 
 test "a report says so if it excludes day visits, and any other word is refused" {
-  with_three_islands(a_stay_and_a_cruise(), montserrat => {
-    reply = montserrat.get(stayovers_in_january)
+  with_islands(three_islands, a_stay_and_a_cruise(), units => {
+    reply = units["MS"].get(stayovers_in_january)
     expect reply.body == office().get(stayovers_in_january).body
     expect reply.text_at("day_visits") == "exclude"
 
@@ -951,7 +946,7 @@ test "a report says so if it excludes day visits, and any other word is refused"
 
 test "a circuit of day visits takes no place among those that are asked for" {
   cruise = in_cohort([stay("US>AG>KN", 5, 5), stay("AG>KN>US", 6, 6)], "US", 9)
-  with_three_islands(cruise + [stay("US>AG>MS", 1, 3), stay("AG>MS>US", 3, 8)], _ => {
+  with_islands(three_islands, cruise + [stay("US>AG>MS", 1, 3), stay("AG>MS>US", 3, 8)], _ => {
     expect office().get("/report?{january}&circuits=1").json_at("circuits.0.islands")
       == `["AG","KN"]`
     expect office().get("{stayovers_in_january}&circuits=1").json_at("circuits")
@@ -1011,8 +1006,7 @@ test "UK can't be registered as an island, though GB and codes like it can" {
 
 // Sends `cards`, and then each again and as a correction. `spell` is given each body to rewrite.
 // Returns every reply, and then all that can be read of the cards.
-fn answers_about(cards: [Card], spell: fn(Str) -> Text) -> List<Text> {
-  units = Map.of(["AG", "GB", "MS"], code => (code, add_unit(code)))
+fn answers_about(cards: [Card], units: Units, spell: fn(Str) -> Text) -> List<Text> {
   var replies = List<Reply>()
   for card in cards + cards {
     replies.push(units[card.island].post("/cards", spell(batch_of([card]))))
@@ -1042,8 +1036,8 @@ test "writing UK for any of the GBs in any write changes no answer" (seed: u64) 
 
   var rng = random.new(seed), answers = List<List<Text>>()
   for spellings in [["GB", "GB"], ["GB", "UK"]] {
-    with_server(() => {
-      answers.push(answers_about(in_gb, body => {
+    with_islands(["AG", "GB", "MS"], [], units => {
+      answers.push(answers_about(in_gb, units, body => {
         parts = body.split_text("GB").list()
         parts[0] + parts[1..].map(part => "{spellings[rng.below(2)]}{part}").join("")
       }))
@@ -1092,10 +1086,10 @@ fn expect_list_changed(page: Reply) {
 }
 
 test "a listing is stopped if a late card takes a trip back to a page that was already read" {
-  with_three_islands([stay("US>KN>US", 2, 4, "k"), on_montserrat("m")], _ => {
+  with_islands(three_islands, [stay("US>KN>US", 2, 4, "k"), on_montserrat("m")], units => {
     first = office().get(first_page)
     expect first.text_at("items.0.cards.0.serial") == "k"
-    expect submit(replace_token("AG"), [on_antigua("a")]).status() == 200
+    expect submit(units["AG"], [on_antigua("a")]).status() == 200
     expect_list_changed(page_after(first))
 
     expect trips_in(january, 1) == ["a-m", "k"]
@@ -1121,11 +1115,11 @@ test "a listing is stopped if a rival, a withdrawal or a correction splits a tri
 
 test "a listing goes on through a repeat, a refused write and a stay in another month" {
   kitts = stay("US>KN>US", 2, 4, "k")
-  with_three_islands([kitts, on_montserrat("m")], montserrat => {
+  with_islands(three_islands, [kitts, on_montserrat("m")], units => {
     first = office().get(first_page)
-    expect submit(replace_token("KN"), [kitts]).int_at("already_had") == 1
-    expect submit(montserrat, [stay("AG>MS>US", 3, 9, "m")]).status() == 409
-    expect submit(replace_token("AG"), [stay("US>AG>US", 60, 67)]).int_at("added") == 1
+    expect submit(units["KN"], [kitts]).int_at("already_had") == 1
+    expect submit(units["MS"], [stay("AG>MS>US", 3, 9, "m")]).status() == 409
+    expect submit(units["AG"], [stay("US>AG>US", 60, 67)]).int_at("added") == 1
 
     second = page_after(first)
     expect second.status() == 200
@@ -1162,7 +1156,7 @@ fn arrivals_among(cards: [Card], from: Int, to: Int) -> List<Card> {
 // to date. Returns the stays that it added or took away.
 fn write_something(
   edit rng: random.Rng,
-  units: Map<Text, TestClient>,
+  units: Units,
   edit saved: List<Card>,
   drawn: Card,
 ) -> List<Card> {
@@ -1199,10 +1193,9 @@ test "a listing shows its first page's cards once, or is stopped by a change nea
   seed: u64,
 ) {
   set_time_limit(2m)
-  with_server(() => {
-    var rng = random.new(seed), saved = crowd(seed, 8), serial = saved.size
-    send_all(saved)
-    units = Map.of(samples.islands().keys(), code => (code, replace_token(code)))
+  sent = crowd(seed, 8)
+  with_islands(samples.islands().keys(), sent, units => {
+    var rng = random.new(seed), saved = copy sent, serial = saved.size
     for _ in 0..4 {
       from = 1 + rng.below(3)
       to = from + rng.below(4)
@@ -1244,8 +1237,8 @@ test "a rival on the day before or after the period can't make a listing show a 
 test "a listing that's read while two units write shows the cards of one moment once" {
   set_time_limit(5m)
   (kitts, arrival) = (stay("US>KN>US", 2, 4, "k"), on_montserrat("m"))
-  with_three_islands([kitts, arrival], montserrat => {
-    (antigua, late) = (replace_token("AG"), on_antigua("a"))
+  with_islands(three_islands, [kitts, arrival], units => {
+    (antigua, montserrat, late) = (units["AG"], units["MS"], on_antigua("a"))
     (shown, _) = simulate(
       only: [],
       () => tasks.all(
@@ -1359,8 +1352,7 @@ fn make_january_slow(unit: TestClient) {
 
 test "a unit that asks for many reports at once doesn't keep another from sending cards" {
   set_time_limit(2m)
-  with_server(() => {
-    (antigua, montserrat) = (add_unit("AG"), add_unit("MS"))
+  with_cards([], (antigua, montserrat) => {
     make_january_slow(antigua)
     _ = tasks.all(
       () => {
@@ -1374,8 +1366,7 @@ test "a unit that asks for many reports at once doesn't keep another from sendin
 
 test "a unit that floods its open cards doesn't keep another from writing, or from its report" {
   set_time_limit(2m)
-  with_server(() => {
-    (antigua, montserrat) = (add_unit("AG"), add_unit("MS"))
+  with_cards([], (antigua, montserrat) => {
     make_january_slow(antigua)
     _ = tasks.all(
       () => {
@@ -1392,8 +1383,7 @@ test "a unit that floods its open cards doesn't keep another from writing, or fr
 // This finds the routes by itself. Each is flooded by the office, which may read across islands.
 test "whichever route one caller floods with reads, a unit can still write and get its report" {
   set_time_limit(5m)
-  with_server(() => {
-    (antigua, montserrat) = (add_unit("AG"), add_unit("MS"))
+  with_cards([], (antigua, montserrat) => {
     make_january_slow(antigua)
     for at, (method, pattern) in scenarios.served_routes() {
       if method != "GET" { continue }
@@ -1415,7 +1405,7 @@ test "whichever route one caller floods with reads, a unit can still write and g
 
 // The server reads each cohort's cards by itself, in a window of dates. `all_trips` come from the
 // plain version, which saw every card at once.
-fn expect_trips_of(all_trips: [Trip], from: Int, to: Int) {
+fn expect_trips_of(all_trips: [Trip], units: Units, from: Int, to: Int) {
   expected = all_trips.filter(trip => trip.cards.any(card => day(from) <= card.arrived <= day(to)))
   dates = "from={day(from)}&to={day(to)}"
   page = json.parse(office().get("/trips?{dates}&limit=1000").body)
@@ -1440,7 +1430,7 @@ fn expect_trips_of(all_trips: [Trip], from: Int, to: Int) {
       .flat_map(trip => trip.cards)
       .filter(card => card.island == code and day(from) <= card.arrived <= day(to))
       .sorted_by(card => (card.arrived, card.serial[..]))
-    expect open_cards_of(replace_token(code), dates) == model.open_cards(own, all_trips)
+    expect open_cards_of(units[code], dates) == model.open_cards(own, all_trips)
       .map(((card, before, after)) => "{card.serial} {before} {after}")
   }
 }
@@ -1466,9 +1456,8 @@ test "a rival is seen on any day before or after the period, even after the long
 
   all_trips = model.trips_with_ends(cards, samples.islands())
   expect all_trips.count(trip => trip.cards.size == 2 and trip.start == :doubtful) == 95
-  with_server(() => {
-    send_all(cards)
-    expect_trips_of(all_trips, 0, 0)
+  with_islands(samples.islands().keys(), cards, units => {
+    expect_trips_of(all_trips, units, 0, 0)
   })
 }
 
@@ -1486,9 +1475,8 @@ test "a card that disagrees is seen on any day before or after the period" {
 
   all_trips = model.trips_with_ends(cards, samples.islands())
   expect all_trips.count(trip => trip.start == :mismatch and trip.end == :mismatch) == 95
-  with_server(() => {
-    send_all(cards)
-    expect_trips_of(all_trips, 0, 0)
+  with_islands(samples.islands().keys(), cards, units => {
+    expect_trips_of(all_trips, units, 0, 0)
   })
 }
 
@@ -1503,9 +1491,8 @@ test "a cohort is found by a card on either of the period's dates, and keeps to 
 
   all_trips = model.trips_with_ends(cards, samples.islands())
   expect all_trips.size == 10
-  with_server(() => {
-    send_all(cards)
-    expect_trips_of(all_trips, 2, 4)
+  with_islands(samples.islands().keys(), cards, units => {
+    expect_trips_of(all_trips, units, 2, 4)
   })
 }
 
@@ -1522,10 +1509,9 @@ test "any period's trips, report and open cards are those of the plain version" 
 
   cards = blank + in_cohort(with_details(seed, blank), "GB", 2)
   all_trips = model.trips_with_ends(cards, samples.islands())
-  with_server(() => {
-    send_all(cards)
+  with_islands(samples.islands().keys(), cards, units => {
     for (from, to) in [(1, 1), (2, 3), (4, 4), (1, 9)] {
-      expect_trips_of(all_trips, from * stretch, to * stretch)
+      expect_trips_of(all_trips, units, from * stretch, to * stretch)
     }
   })
 }
@@ -1537,7 +1523,7 @@ fn code_for(name: Str) -> Text {
 }
 
 // These are registered before the set-up, so that the last thing it does is register another.
-fn with_islands(scene: fn()) {
+fn with_customers_registered(scene: fn()) {
   with_server(() => {
     expect add_island(office(), "MS").status() == 201  // So the cards that name it are open.
     for name in access_test.names { expect add_island(office(), code_for(name)).status() == 201 }
@@ -1570,7 +1556,7 @@ fn set_up_island(name: Str) -> Customer {
 // This finds each route by itself, and fails if one island can see or change another's cards.
 test "each route keeps islands apart" {
   set_time_limit(5m)
-  access_test.run(with_islands, set_up_island, [
+  access_test.run(with_customers_registered, set_up_island, [
     :shared("GET /islands"),
     :shared_reply("GET /report"),
   ])

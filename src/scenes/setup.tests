@@ -6,7 +6,6 @@ import server/test_db
 import ../card { Card }
 import ../database
 import ../main
-import ../samples
 import ./calls { add_island, admin_token, office, replace_token, submit }
 
 // The test database accepts any client, so its password is empty.
@@ -22,31 +21,24 @@ pub fn add_unit(code: Str) -> TestClient {
   replace_token(code)
 }
 
-// Registers AG and MS, and runs `scene` with their units once each has sent its own of `cards`.
-pub fn with_cards(cards: [Card], scene: fn(TestClient, TestClient)) {
-  with_server(() => {
-    (antigua, montserrat) = (add_unit("AG"), add_unit("MS"))
-    expect submit(antigua, cards.filter(card => card.island == "AG")).status() == 200
-    expect submit(montserrat, cards.filter(card => card.island == "MS")).status() == 200
-    scene(antigua, montserrat)
-  })
-}
+// Each island's statistics unit, by the island's code.
+pub type Units = Map<Text, TestClient>
 
-// Registers AG, KN and MS, and runs `scene` with MS's unit once each has sent its own of `cards`.
-pub fn with_three_islands(cards: [Card], scene: fn(TestClient)) {
+// Registers the islands, and runs `scene` once each of their units has sent its own of `cards`.
+pub fn with_islands(codes: [Text], cards: [Card], scene: fn(Units)) {
   with_server(() => {
-    for code in ["AG", "KN", "MS"] {
-      expect submit(add_unit(code), cards.filter(card => card.island == code)).status() == 200
+    units = Map.of(codes, code => (code, add_unit(code)))
+    for code, own in cards.group_by(card => card.island) {
+      expect submit(units[code], own).int_at("added") == own.size
     }
 
-    scene(replace_token("MS"))
+    scene(units)
   })
 }
 
-// Registers the samples' islands, and has each unit send its own of `cards`.
-pub fn send_all(cards: [Card]) {
-  for code in samples.islands() {
-    own = cards.filter(card => card.island == code)
-    expect submit(add_unit(code), own).int_at("added") == own.size
-  }
+// The same for AG and MS, which are all that most scenes need.
+pub fn with_cards(cards: [Card], scene: fn(TestClient, TestClient)) {
+  with_islands(["AG", "MS"], cards, units => scene(units["AG"], units["MS"]))
 }
+
+pub const three_islands: List<Text> = ["AG", "KN", "MS"]
