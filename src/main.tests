@@ -5,7 +5,6 @@ import random
 import sql
 import tasks
 import server/access_test { Customer }
-import server/db { Schema }
 import server/scenarios { Reply, TestClient, anonymous, as_user }
 import server/test_db
 import server/two_worlds
@@ -17,7 +16,9 @@ import ./scenes/calls {
   add_island, answers_on, batch_of, correct, figures, january, office, open_cards_of, replace_token,
   saved_cards, stayovers_in_january, submit, trips_in,
 }
-import ./scenes/setup { add_unit, Units, three_islands, with_cards, with_islands, with_server }
+import ./scenes/setup {
+  add_unit, Units, three_islands, with_cards, with_database_of, with_islands, with_server,
+}
 import ./trips { End, Trip }
 import ./report
 
@@ -56,8 +57,8 @@ test "an island's name can't be only white space, and any other is kept as it's 
 
 test "an island that was registered under a blank name stays as it is" {
   inserts: [Sql] = ["insert into island (code, name) values ('BB', ' ')"]
-  test_db.run(main, database.Migrations.steps[..5], inserts: inserts, () => {
-    expect replace_token("BB").get("/islands").json_at("items") == `[{"code":"BB","name":" "}]`
+  with_database_of(:with_uk_as_written, inserts, units => {
+    expect units["BB"].get("/islands").json_at("items") == `[{"code":"BB","name":" "}]`
   })
 }
 
@@ -563,8 +564,8 @@ test "a card that was saved before there were details has them blank" {
     "insert into island (code, name) values ('AG', 'Antigua')",
     "insert into card values ('AG', '1', '2027-01-01', '2027-01-03', 2, 'US', 'US', 'MS')",
   ]
-  test_db.run(main, database.Migrations.steps[..4], inserts: inserts, () => {
-    antigua = replace_token("AG")
+  with_database_of(:without_details, inserts, units => {
+    antigua = units["AG"]
     expect antigua.get("/cards/1").body
       == `{"island":"AG","serial":"1","arrived":"2027-01-01","departed":"2027-01-03",`
         + `"party_size":2,"home_country":"US","previous_port":"US","next_port":"MS"}`
@@ -980,19 +981,14 @@ test "a couple is counted once if one unit writes GB and the next writes UK" {
   with_cards(british_couple("UK"), expect_one_british_couple)
 }
 
-// Starts the server on the rows of a build that took UK as it was written.
-fn with_rows_from_before_gb(inserts: [Sql], scene: fn()) {
-  test_db.run(main, database.Migrations.steps[..5], inserts: inserts, scene)
-}
-
 test "a couple whose cards were saved with GB and UK is counted once" {
   inserts: [Sql] = [
     "insert into island (code, name) values ('AG', 'Antigua'), ('MS', 'Montserrat')",
     "insert into card values ('AG', '1', '2027-01-01', '2027-01-03', 2, 'GB', 'GB', 'MS')",
     "insert into card values ('MS', '1', '2027-01-03', '2027-01-08', 2, 'UK', 'AG', 'UK')",
   ]
-  with_rows_from_before_gb(inserts, () => {
-    expect_one_british_couple(replace_token("AG"), replace_token("MS"))
+  with_database_of(:with_uk_as_written, inserts, units => {
+    expect_one_british_couple(units["AG"], units["MS"])
   })
 }
 
@@ -1059,9 +1055,9 @@ test "each UK on a saved card reads as GB, on any island, and no other code chan
       where code not in (previous, next)
       """,
   ]
-  with_rows_from_before_gb(inserts, () => {
+  with_database_of(:with_uk_as_written, inserts, units => {
     for (code, count) in [("AG", 27), ("GB", 12), ("UK", 12)] {
-      cards = json.parse(replace_token(code).get("/cards").body).at("items").decode<List<Card>>()
+      cards = json.parse(units[code].get("/cards").body).at("items").decode<List<Card>>()
       expect cards.size == count
       for card in cards {
         expect card.island == code

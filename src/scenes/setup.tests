@@ -1,8 +1,11 @@
 // Sets up a scene, which runs the real server beside a database, on a simulated network and clock.
+import json
 import keys { FakeKeys }
+import sql
 import server/db { Schema }
 import server/scenarios { Reply, TestClient, as_user }
 import server/test_db
+import ../access { Island }
 import ../card { Card }
 import ../database
 import ../main
@@ -42,3 +45,17 @@ pub fn with_cards(cards: [Card], scene: fn(TestClient, TestClient)) {
 }
 
 pub const three_islands: List<Text> = ["AG", "KN", "MS"]
+
+// An earlier build of the server, and how many of today's migrations it had.
+pub table OldBuild   | migrations: Size {
+  without_details    | 4
+  with_uk_as_written | 5  // It also took blank names.
+}
+
+// Starts today's server on the rows that `build` left, and gives each of their islands a token.
+pub fn with_database_of(build: OldBuild, inserts: [Sql], scene: fn(Units)) {
+  test_db.run(main.main, database.Migrations.steps[..build.migrations], inserts: inserts, () => {
+    islands = json.parse(office().get("/islands").body).at("items").decode<List<Island>>()
+    scene(Map.of(islands, island => (island.code, replace_token(island.code))))
+  })
+}
