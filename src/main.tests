@@ -13,8 +13,8 @@ import ./model
 import ./period { Period }
 import ./samples { born, crowd, day, in_cohort, on_antigua, on_montserrat, stay, with_details }
 import ./scenes/calls {
-  add_island, answers_on, batch_of, correct, figures, january, office, open_cards_of, replace_token,
-  saved_cards, stayovers_in_january, submit, trips_in,
+  ListedTrip, add_island, answers_on, batch_of, correct, figures, items_on, january, office,
+  open_cards_of, pages_of, replace_token, saved_cards, stayovers_in_january, submit, trips_in,
 }
 import ./scenes/setup {
   add_unit, Units, three_islands, with_cards, with_database_of, with_islands, with_server,
@@ -233,7 +233,7 @@ test "a repeat, a correction and a withdrawal at once act as if they took turns"
     }
 
     // The repeat may come anywhere, so what's left depends only on the order of the other two.
-    left = json.parse(antigua.get("/cards").body).at("items").decode<List<Card>>()
+    left = items_on<Card>([antigua.get("/cards")])
     expect left.is_empty() or left == [corrected]
     expect submit(antigua, [corrected]).status() == (if left.is_empty() { 409 } else { 200 })
   })
@@ -1057,7 +1057,7 @@ test "each UK on a saved card reads as GB, on any island, and no other code chan
   ]
   with_database_of(:with_uk_as_written, inserts, units => {
     for (code, count) in [("AG", 27), ("GB", 12), ("UK", 12)] {
-      cards = json.parse(units[code].get("/cards").body).at("items").decode<List<Card>>()
+      cards = items_on<Card>([units[code].get("/cards")])
       expect cards.size == count
       for card in cards {
         expect card.island == code
@@ -1129,19 +1129,13 @@ test "a listing goes on through a repeat, a refused write and a stay in another 
 // Lists the trips a card at a time, and calls `meanwhile` between pages. Returns the cards that
 // were shown and arrived in the period, or none if the listing was stopped.
 fn cards_listed(from: Int, to: Int, meanwhile: fn()) -> List<Card>? {
-  var shown = List<Card>(), after = ""
-  loop {
-    reply = office().get("/trips?from={day(from)}&to={day(to)}&limit=1&after={after}")
-    if reply.status() != 200 {
-      expect_list_changed(reply)
-      return none
-    }
-
-    page = json.parse(reply.body)
-    for trip in page.at("items").items() { shown.append(trip.at("cards").decode<List<Card>>()) }
-    after = page.at("next").opt_text() else return arrivals_among(shown, from, to)
-    meanwhile()
+  pages = pages_of(office(), "/trips?from={day(from)}&to={day(to)}&limit=1", meanwhile)
+  if pages.first_where(page => page.status() != 200) is some(refusal) {
+    expect_list_changed(refusal)
+    return none
   }
+
+  arrivals_among(items_on<ListedTrip>(pages).flat_map(trip => trip.cards), from, to)
 }
 
 fn arrivals_among(cards: [Card], from: Int, to: Int) -> List<Card> {
@@ -1404,13 +1398,8 @@ test "whichever route one caller floods with reads, a unit can still write and g
 fn expect_trips_of(all_trips: [Trip], units: Units, from: Int, to: Int) {
   expected = all_trips.filter(trip => trip.cards.any(card => day(from) <= card.arrived <= day(to)))
   dates = "from={day(from)}&to={day(to)}"
-  page = json.parse(office().get("/trips?{dates}&limit=1000").body)
-  listed = page.at("items").items().map(trip => Trip {
-    cards: trip.at("cards").decode<List<Card>>(),
-    start: trip.at("start").decode<End>(),
-    end: trip.at("end").decode<End>(),
-  })
-
+  listed = items_on<ListedTrip>([office().get("/trips?{dates}&limit=1000")])
+    .map(trip => Trip { cards: trip.cards, start: trip.start, end: trip.end })
   expect expected.filter(trip => not listed.has(trip)) == []
   expect listed.size == expected.size
 

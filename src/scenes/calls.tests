@@ -1,8 +1,9 @@
 // The calls that the scenes make, as the office or as a unit.
-import json
+import json { Json }
 import server/scenarios { Reply, TestClient, as_user }
 import server/test_db
 import ../card { Card }
+import ../trips { End }
 
 // ## The office
 
@@ -58,31 +59,38 @@ pub const stayovers_in_january: Str = "/report?from=2027-01-01&to=2027-01-31&day
 
 pub fn saved_cards() -> Int { test_db.rows("select * from card").size }
 
-// Each trip's serials, as in "a-b", from every page.
-pub fn trips_in(dates: Str, limit: Int = 1000) -> List<Text> {
-  var found = List<Text>(), after = ""
-  loop {
-    page = json.parse(office().get("/trips?{dates}&limit={limit}&after={after}").body)
-    for trip in page.at("items").items() {
-      found.push(trip.at("cards").decode<List<Card>>().map(card => card.serial).join("-"))
-    }
+pub fn do_nothing() {}
 
-    after = page.at("next").opt_text() else return found
+// Reads a list until a page has no `next`, as the last one and a refusal don't. It calls
+// `meanwhile` between pages. `path` has a query.
+pub fn pages_of(client: TestClient, path: Str, meanwhile: fn() = do_nothing) -> List<Reply> {
+  var pages = List<Reply>(), after = ""
+  loop {
+    page = client.get("{path}&after={after}")
+    pages.push(page)
+    after = json.parse(page.body).at("next").opt_text() else return pages
+    meanwhile()
   }
 }
 
+pub fn items_on<T: Json + Owned + Copy>(pages: [Reply]) -> List<T> {
+  pages.flat_map(page => json.parse(page.body).at("items").decode<List<T>>())
+}
+
+pub data ListedTrip is Json { cards: List<Card>, start: End, end: End }
+
+// Each trip's serials, as in "a-b", from every page.
+pub fn trips_in(dates: Str, limit: Int = 1000) -> List<Text> {
+  items_on<ListedTrip>(pages_of(office(), "/trips?{dates}&limit={limit}"))
+    .map(trip => trip.cards.map(card => card.serial).join("-"))
+}
+
+data ListedOpenCard is Json { card: Card, before: Text, after: Text }
+
 // Each open card's serial and sides, as in "a linked missing", from every page.
 pub fn open_cards_of(unit: TestClient, dates: Str = january, limit: Int = 1000) -> List<Text> {
-  var found = List<Text>(), after = ""
-  loop {
-    page = json.parse(unit.get("/open-cards?{dates}&limit={limit}&after={after}").body)
-    for item in page.at("items").items() {
-      serial = item.at("card").at("serial").text()
-      found.push("{serial} {item.at("before").text()} {item.at("after").text()}")
-    }
-
-    after = page.at("next").opt_text() else return found
-  }
+  items_on<ListedOpenCard>(pages_of(unit, "/open-cards?{dates}&limit={limit}"))
+    .map(item => "{item.card.serial} {item.before} {item.after}")
 }
 
 // January's visitors, and AG's certain and unresolved nights elsewhere.

@@ -1,5 +1,4 @@
 // Sets up a scene, which runs the real server beside a database, on a simulated network and clock.
-import json
 import keys { FakeKeys }
 import sql
 import server/db { Schema }
@@ -9,7 +8,7 @@ import ../access { Island }
 import ../card { Card }
 import ../database
 import ../main
-import ./calls { add_island, admin_token, office, replace_token, submit }
+import ./calls { add_island, admin_token, items_on, office, replace_token, submit }
 
 // The test database accepts any client, so its password is empty.
 pub fn fake_keys() -> FakeKeys {
@@ -55,7 +54,7 @@ pub table OldBuild   | migrations: Size {
 // Starts today's server on the rows that `build` left, and gives each of their islands a token.
 pub fn with_database_of(build: OldBuild, inserts: [Sql], scene: fn(Units)) {
   test_db.run(main.main, database.Migrations.steps[..build.migrations], inserts: inserts, () => {
-    islands = json.parse(office().get("/islands").body).at("items").decode<List<Island>>()
+    islands = items_on<Island>([office().get("/islands")])
     scene(Map.of(islands, island => (island.code, replace_token(island.code))))
   })
 }
