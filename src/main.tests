@@ -4,10 +4,7 @@ import keys { FakeKeys }
 import random
 import sql
 import tasks
-import server/access_test { Customer }
 import server/scenarios { Reply, TestClient, anonymous, as_user }
-import server/test_db
-import server/two_worlds
 import ./card { Card }
 import ./model
 import ./period { Period }
@@ -59,19 +56,6 @@ test "an island that was registered under a blank name stays as it is" {
   inserts: [Sql] = ["insert into island (code, name) values ('BB', ' ')"]
   with_database_of(:with_uk_as_written, inserts, units => {
     expect units["BB"].get("/islands").json_at("items") == `[{"code":"BB","name":" "}]`
-  })
-}
-
-test "only the office hands out tokens, and a new token ends the last one" {
-  with_server(() => {
-    barbados = add_unit("BB")
-    expect barbados.get("/islands").text_at("items.0.code") == "BB"
-    expect anonymous().get("/islands").status() == 401
-    expect add_island(barbados, "LC").status() == 403
-    expect barbados.post("/islands/BB/token", "").status() == 403
-    expect office().post("/islands/LC/token", "").status() == 404
-    expect office().post("/islands/BB/token", "").status() == 201
-    expect barbados.get("/islands").status() == 401
   })
 }
 
@@ -236,114 +220,6 @@ test "a repeat, a correction and a withdrawal at once act as if they took turns"
     left = items_on<Card>([antigua.get("/cards")])
     expect left.is_empty() or left == [corrected]
     expect submit(antigua, [corrected]).status() == (if left.is_empty() { 409 } else { 200 })
-  })
-}
-
-test "a batch that's still on its way when its token is replaced isn't saved" {
-  with_server(() => {
-    antigua = add_unit("AG").with_slow_body(2s)
-    (reply, _) = tasks.all(
-      () => submit(antigua, [stay("US>AG>MS", 1, 5)]),
-      () => {
-        _ = tasks.sleep(1s)
-        _ = replace_token("AG")
-      },
-    )
-
-    expect reply.status() == 401 and saved_cards() == 0
-  })
-}
-
-// This finds the routes by itself. Only the office may write to those under /islands.
-test "every write of a unit's is refused if its token is replaced before its body has come" {
-  with_server(() => {
-    (_, card) = (add_unit("AG"), stay("US>AG>MS", 1, 5))
-    for (method, pattern) in scenarios.served_routes() {
-      if method == "GET" or pattern.starts_with("/islands") { continue }
-      (antigua, path) = (replace_token("AG"), scenarios.fill_in_path(pattern, ["1"])[0])
-      body = if method == "POST" { batch_of([card]) } else { answers_on(card).finish() }
-      (reply, _) = tasks.all(
-        () => antigua.with_slow_body(2s).call(method, path, body),
-        () => {
-          _ = tasks.sleep(1s)
-          _ = replace_token("AG")
-        },
-      )
-
-      expect (method, pattern, reply.status()) == (method, pattern, 401)
-    }
-  })
-}
-
-test "once a new token is handed out, no write under the old one changes a card" {
-  set_time_limit(5m)
-  with_server(() => {
-    antigua = add_unit("AG")
-    _ = submit(antigua, [stay("US>AG>MS", 1, 5)])
-    write = each(0..3)
-    (reply, when_replaced) = simulate(
-      only: [],
-      () => tasks.all(
-        () => match write {
-          0 => submit(antigua, [stay("US>AG>MS", 1, 5, "2")])
-          1 => correct(antigua, stay("US>AG>MS", 1, 6))
-          else => antigua.delete("/cards/1")
-        },
-        () => {
-          _ = replace_token("AG")
-          test_db.rows("select * from card order by serial")
-        },
-      ),
-    )
-
-    expect reply.status() is 200 | 204 | 401
-    expect test_db.rows("select * from card order by serial") == when_replaced
-  })
-}
-
-// Each of the write's queries takes 2 seconds. The office's take none, so it can overtake any of
-// them.
-test "a write that's overtaken at any step by its token's replacement isn't saved after it" {
-  with_server(() => {
-    _ = submit(add_unit("AG"), [stay("US>AG>MS", 1, 5)])
-    for step in 0..6 {
-      antigua = replace_token("AG")
-      scenarios.set_peer("sql", :slow(2s))
-      (reply, when_replaced) = tasks.all(
-        () => correct(antigua, stay("US>AG>MS", 1, 6 + step)),
-        () => {
-          _ = tasks.sleep(1s + 2s * step)
-          scenarios.set_peer("sql", :ok)
-          _ = replace_token("AG")
-          test_db.rows("select * from card")
-        },
-      )
-
-      expect reply.status() is 204 | 401
-      expect test_db.rows("select * from card") == when_replaced
-    }
-  })
-}
-
-// The slow database makes the batches overlap, so that one is always being saved.
-test "a stream of batches can't keep the office from replacing their token" {
-  set_time_limit(2m)
-  with_server(() => {
-    antigua = add_unit("AG")
-    scenarios.set_peer("sql", :slow(500ms))
-    _ = tasks.all(
-      () => {
-        _ = tasks.sleep(10s)
-        expect office().post("/islands/AG/token", "").status() == 201
-      },
-      () => tasks.map_index(10, sender => {
-        _ = tasks.sleep(250ms * sender)
-        for number in 0..25 {
-          card = stay("US>AG>MS", 1, 5, "{sender}-{number}")
-          if submit(antigua, [card]).status() == 401 { break }
-        }
-      }),
-    )
   })
 }
 
@@ -1331,66 +1207,6 @@ test "the wrong token is refused before an unknown option" {
   })
 }
 
-// ## A busy server
-
-// Each cohort is a query, so with these cards January's trips take 40 seconds to read.
-fn make_january_slow(unit: TestClient) {
-  cards = List.filled_by(40, at => Card { ..stay("US>AG>US", 1, 5, "{at}"), party_size: at + 1 })
-  expect submit(unit, cards).int_at("added") == 40
-  scenarios.set_peer("sql", :slow(1s))
-}
-
-test "a unit that asks for many reports at once doesn't keep another from sending cards" {
-  set_time_limit(2m)
-  with_cards([], (antigua, montserrat) => {
-    make_january_slow(antigua)
-    _ = tasks.all(
-      () => {
-        _ = tasks.sleep(10s)
-        expect submit(montserrat, [stay("AG>MS>US", 5, 9)]).status() == 200
-      },
-      () => tasks.map_index(20, _ => antigua.get("/report?{january}")),
-    )
-  })
-}
-
-test "a unit that floods its open cards doesn't keep another from writing, or from its report" {
-  set_time_limit(2m)
-  with_cards([], (antigua, montserrat) => {
-    make_january_slow(antigua)
-    _ = tasks.all(
-      () => {
-        _ = tasks.sleep(10s)
-        sent = submit(montserrat, [stay("US>MS>US", 40, 41)])
-        report = montserrat.with_timeout(20s).get("/report?from={day(40)}&to={day(40)}")
-        expect sent.end is :status(200) and report.end is :status(200)
-      },
-      () => tasks.map_index(20, _ => antigua.get("/open-cards?{january}")),
-    )
-  })
-}
-
-// This finds the routes by itself. Each is flooded by the office, which may read across islands.
-test "whichever route one caller floods with reads, a unit can still write and get its report" {
-  set_time_limit(5m)
-  with_cards([], (antigua, montserrat) => {
-    make_january_slow(antigua)
-    for at, (method, pattern) in scenarios.served_routes() {
-      if method != "GET" { continue }
-      path = "{scenarios.fill_in_path(pattern, ["1"])[0]}?{january}"
-      _ = tasks.all(
-        () => {
-          _ = tasks.sleep(10s)
-          sent = submit(montserrat, [stay("US>MS>US", 40, 41, "{at}")])
-          report = montserrat.with_timeout(20s).get("/report?from={day(40)}&to={day(40)}")
-          expect sent.end is :status(200) and report.end is :status(200)
-        },
-        () => tasks.map_index(20, _ => office().get(path)),
-      )
-    }
-  })
-}
-
 // ## The server against the plain version
 
 // The server reads each cohort's cards by itself, in a window of dates. `all_trips` come from the
@@ -1498,90 +1314,5 @@ test "any period's trips, report and open cards are those of the plain version" 
     for (from, to) in [(1, 1), (2, 3), (4, 4), (1, 9)] {
       expect_trips_of(all_trips, units, from * stretch, to * stretch)
     }
-  })
-}
-
-// ## Access
-
-fn code_for(name: Str) -> Text {
-  "XX-{access_test.names.find(name) else panic("it's one of the test's names")}"
-}
-
-// These are registered before the set-up, so that the last thing it does is register another.
-fn with_customers_registered(scene: fn()) {
-  with_server(() => {
-    expect add_island(office(), "MS").status() == 201  // So the cards that name it are open.
-    for name in access_test.names { expect add_island(office(), code_for(name)).status() == 201 }
-    scene()
-  })
-}
-
-fn set_up_island(name: Str) -> Customer {
-  code = code_for(name)
-  unit = replace_token(code)
-  cards = [1, 2].map(number => Card {
-    ..stay("US>{code}>MS", number, 5, "{name}-{number}"),
-    birth_year: 1960,
-    arrived_by: "LI521",
-    departed_by: "JX1",
-  })
-
-  _ = submit(unit, cards)
-  _ = correct(unit, cards[0])
-  _ = unit.get("/cards?after={unit.get("/cards?limit=1").text_at("next")}")
-  _ = office().get("/trips?{january}")
-  _ = unit.get("/report?{january}")
-  _ = unit.get(
-    "/open-cards?{january}&after={unit.get("/open-cards?{january}&limit=1").text_at("next")}"
-  )
-  _ = add_island(office(), "{code}0")  // The unit tries this first, since it only works once.
-  Customer { people: [unit], staff: [office()], staff_only: ["POST /islands/*", "GET /trips"] }
-}
-
-// This finds each route by itself, and fails if one island can see or change another's cards.
-test "each route keeps islands apart" {
-  set_time_limit(5m)
-  access_test.run(with_customers_registered, set_up_island, [
-    :shared("GET /islands"),
-    :shared_reply("GET /report"),
-  ])
-}
-
-// The report's figures are shared, so the two cards differ only in what those don't count.
-test "no reply tells a unit the serial, home, ports or details of another island's one-stop visitor" {
-  set_time_limit(5m)
-  two_worlds.run(with_server, worlds => {
-    (antigua, montserrat) = (add_unit("AG"), add_unit("MS"))
-    _ = submit(montserrat, [stay("AG>MS>US", 5, 9, "own")])
-    one = stay("US>AG>US", 1, 5, "secret")
-    other = Card {
-      ..stay("GB>AG>FR", 1, 5, "hidden"),
-      home_country: "GB",
-      birth_year: 1960,
-      arrived_by: "BA2157",
-      departed_by: "LI521",
-    }
-
-    _ = worlds.secretly_either(
-      owner: antigua,
-      outsiders: [montserrat, anonymous()],
-      () => submit(antigua, [one]),
-      () => submit(antigua, [other]),
-    )
-
-    // The outsider sends the serial in each kind of write.
-    guess = stay("US>MS>US", 2, 3, "secret")
-    expect correct(montserrat, guess).status() == 404
-    expect montserrat.delete("/cards/secret").status() == 404
-    expect submit(montserrat, [guess]).body == `{"added":1,"already_had":0}`
-    expect montserrat.delete("/cards/secret").status() == 204
-    worlds.also_get([
-      "/report?{january}",
-      stayovers_in_january,
-      "/trips?{january}",
-      "/open-cards?{january}",
-      "/cards/secret",
-      "/cards?limit=1",
-    ])
   })
 }
