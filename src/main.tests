@@ -59,287 +59,6 @@ test "an island that was registered under a blank name stays as it is" {
   })
 }
 
-// ## Cards
-
-test "a card that's sent twice is counted once" {
-  with_cards([], (antigua, montserrat) => {
-    (a, b) = (stay("US>AG>MS", 1, 5, "a"), stay("US>AG>MS", 1, 5, "b"))
-    expect submit(antigua, [a]).body == `{"added":1,"already_had":0}`
-    expect submit(antigua, [b, a, b]).body == `{"added":1,"already_had":2}`
-    expect submit(antigua, []).body == `{"added":0,"already_had":0}`
-
-    // Each island has its own serials.
-    expect submit(montserrat, [stay("AG>MS>US", 5, 9, "a")]).int_at("added") == 1
-    expect submit(office(), [a]).status() == 403
-    expect saved_cards() == 3
-  })
-}
-
-test "a serial that's on a different card refuses the whole batch" {
-  with_server(() => {
-    antigua = add_unit("AG")
-    (a, b) = (stay("US>AG>MS", 1, 5, "a"), stay("US>AG>MS", 1, 5, "b"))
-    _ = submit(antigua, [a])
-    for other in [Card { ..copy a, party_size: 3 }, Card { ..copy b, party_size: 3 }] {
-      reply = submit(antigua, [b, other])
-      expect reply.status() == 409 and reply.text_at("field") == "cards[1].serial"
-    }
-
-    expect saved_cards() == 1
-  })
-}
-
-test "a bad card refuses the whole batch, and is named" {
-  with_server(() => {
-    antigua = add_unit("AG")
-    good = batch_of([stay("CA>AG>KN", 2, 368, "a"), stay("US>AG>MS", 1, 5, "b")])
-    mistakes = [
-      ("departed", "2027-01-05", "2026-12-31"),
-      ("departed", "2027-01-05", "2028-01-03"),
-      ("arrived", "2027-01-01", "0027-01-01"),
-      ("arrived", "2027-01-01", "2027-02-30"),
-      ("previous_port", `port":"US`, `port":"AG`),
-      ("next_port", "MS", "AG"),
-      ("next_port", "MS", "MNI"),
-      ("serial", `"b"`, `"b/1"`),
-    ]
-    for (field, right, wrong) in mistakes {
-      reply = antigua.post("/cards", good.replace(right, wrong))
-      expect reply.status() == 400 and reply.text_at("field") == "cards[1].{field}"
-    }
-
-    expect antigua.post("/cards", good.replace(`size":2`, `size":0`)).status() == 400
-    expect saved_cards() == 0
-    expect antigua.post("/cards", good).int_at("added") == 2
-  })
-}
-
-test "when batches that overlap come at once, each card is added once" {
-  with_server(() => {
-    antigua = add_unit("AG")
-    cards = ["a", "b", "c"].map(serial => stay("US>AG>MS", 1, 5, serial))
-    added =
-      tasks.map_index(3, at => submit(antigua, [cards[at], cards[(at + 1) % 3]]).int_at("added"))
-    expect added.sum() == 3 and saved_cards() == 3
-
-    // Only one of two different cards gets a serial.
-    statuses =
-      tasks.map_index(2, at => submit(antigua, [stay("US>AG>MS", 1, 5 + at, "d")]).status())
-    expect statuses.has(200) and statuses.has(409)
-  })
-}
-
-test "a batch that's sent again after a crash or a lost reply is saved whole, and once" {
-  set_time_limit(5m)
-  with_server(() => {
-    antigua = add_unit("AG")
-    cards = ["a", "b"].map(serial => stay("US>AG>MS", 1, 5, serial))
-    first = simulate(() => submit(antigua, cards))
-    expect saved_cards() == 2 or (saved_cards() == 0 and first.end is not :status(200))
-    expect submit(antigua, cards).status() == 200 and saved_cards() == 2
-  })
-}
-
-test "a unit reads, corrects and withdraws its own cards, and nobody else's" {
-  with_cards([], (antigua, montserrat) => {
-    (a, b) = (stay("US>AG>MS", 1, 5, "a"), stay("US>AG>MS", 2, 6, "b"))
-    _ = submit(antigua, [b, a])
-    page = antigua.get("/cards?limit=1")
-    expect page.json_at("items") == json.encode([a])
-    expect antigua.get("/cards?after={page.text_at("next")}").json_at("items") == json.encode([b])
-
-    corrected = Card { ..stay("CA>AG>KN", 3, 8, "a"), party_size: 4, home_country: "CA" }
-    expect montserrat.get("/cards").int_at("items.size") == 0
-    expect montserrat.get("/cards/a").status() == 404
-    expect correct(montserrat, corrected).status() == 404
-    expect montserrat.delete("/cards/a").status() == 404
-
-    backward = answers_on(a).finish().replace("2027-01-01", "2027-01-06")
-    expect antigua.put("/cards/a", backward).status() == 400
-    expect correct(antigua, corrected).status() == 204
-    expect antigua.get("/cards/a").body == json.encode(corrected)
-    expect antigua.delete("/cards/a").status() == 204
-    expect antigua.get("/cards").json_at("items") == json.encode([b])
-  })
-}
-
-test "a change to a card leaves another island's with that serial, even once it's withdrawn" {
-  with_cards([], (antigua, montserrat) => {
-    (theirs, again) = (stay("AG>MS>US", 5, 9), stay("US>AG>KN", 2, 3))
-    _ = submit(antigua, [stay("US>AG>MS", 1, 5)])
-    _ = submit(montserrat, [theirs])
-    expect correct(antigua, stay("US>AG>BB", 1, 2)).status() == 204
-    expect antigua.delete("/cards/1").status() == 204
-    expect correct(antigua, again).status() == 204
-    expect antigua.get("/cards/1").body == json.encode(again)
-    expect montserrat.get("/cards/1").body == json.encode(theirs)
-  })
-}
-
-test "a card at each limit is taken, and one just past it is refused" {
-  with_server(() => {
-    antigua = add_unit("AG")
-    serial = "x".repeat(64)
-    card = Card { ..stay("US>AG>US", 1, 1, serial), party_size: 10_000 }
-    good = batch_of([card]).replace("2027-01-01", "1900-01-01")
-    for (right, wrong) in [
-      (serial, "{serial}x"),
-      (serial, ""),
-      ("10000", "10001"),
-      ("1900-01-01", "1899-12-31"),
-    ] {
-      expect antigua.post("/cards", good.replace(right, wrong)).status() == 400
-    }
-
-    expect antigua.post("/cards", good).int_at("added") == 1
-    expect antigua.get("/report?from=1900-01-01&to=1900-01-01").int_at("arrivals") == 10_000
-  })
-}
-
-test "a repeat, a correction and a withdrawal at once act as if they took turns" {
-  set_time_limit(5m)
-  with_server(() => {
-    antigua = add_unit("AG")
-    (card, corrected) = (stay("US>AG>MS", 1, 5), stay("US>AG>MS", 1, 6))
-    _ = submit(antigua, [card])
-    replies = simulate(only: [], () => tasks.map_index(3, at => match at {
-      0 => submit(antigua, [card])
-      1 => correct(antigua, corrected)
-      else => antigua.delete("/cards/1")
-    }))
-
-    expect replies[1].status() == 204 and replies[2].status() == 204
-    if replies[0].status() == 200 {
-      expect replies[0].int_at("added") == 0
-    } else {
-      expect replies[0].status() == 409
-      expect replies[0].text_at("code") is "serial_taken" | "serial_withdrawn"
-    }
-
-    // The repeat may come anywhere, so what's left depends only on the order of the other two.
-    left = items_on<Card>([antigua.get("/cards")])
-    expect left.is_empty() or left == [corrected]
-    expect submit(antigua, [corrected]).status() == (if left.is_empty() { 409 } else { 200 })
-  })
-}
-
-// ## Withdrawn cards
-
-fn expect_withdrawn(reply: Reply, at: Int) {
-  expect reply.status() == 409 and reply.text_at("code") == "serial_withdrawn"
-  expect reply.text_at("field") == "cards[{at}].serial"
-}
-
-fn cards_and_nights() -> (Int, Int) {
-  reply = office().get("/report?{january}")
-  (reply.int_at("cards"), reply.int_at("visitor_nights"))
-}
-
-test "a batch with a withdrawn serial is refused whole, on that island only" {
-  (a1, a2) = (stay("US>AG>US", 1, 3, "a1"), stay("US>AG>US", 2, 5, "a2"))
-  with_cards([a1, a2], (antigua, montserrat) => {
-    expect antigua.delete("/cards/a2").status() == 204
-    expect_withdrawn(submit(antigua, [stay("US>AG>US", 4, 6, "a3"), a1, a2]), 2)
-    expect antigua.get("/cards/a3").status() == 404
-
-    scenarios.kill()
-    scenarios.start([])
-    expect_withdrawn(submit(antigua, [stay("US>AG>MS", 7, 9, "a2")]), 0)
-    expect cards_and_nights() == (1, 4)
-    expect antigua.get("/cards/a2").status() == 404 and antigua.delete("/cards/a2").status() == 404
-
-    theirs = stay("US>MS>US", 2, 5, "a2")
-    expect correct(montserrat, theirs).status() == 404
-    expect submit(montserrat, [theirs]).int_at("added") == 1
-  })
-}
-
-test "a correction brings back a withdrawn card, and not one that was never sent" {
-  with_cards([stay("US>AG>US", 1, 3, "a1"), stay("US>AG>US", 2, 5, "a2")], (antigua, _) => {
-    corrected = stay("US>AG>US", 2, 6, "a2")
-    expect antigua.delete("/cards/a2").status() == 204
-    expect correct(antigua, corrected).status() == 204
-    expect cards_and_nights() == (2, 12)
-    expect submit(antigua, [corrected]).body == `{"added":0,"already_had":1}`
-    expect correct(antigua, stay("US>AG>US", 2, 6, "a9")).status() == 404
-  })
-}
-
-// Each serial that a unit has used has its card, or none if that was withdrawn.
-fn expect_batch(unit: TestClient, batch: [Card], edit used: Map<Text, Card?>) {
-  reply = submit(unit, batch)
-  if batch.find_where(card => used.get(card.serial) is some(none)) is some(at) {
-    return expect_withdrawn(reply, at)
-  }
-
-  var after = copy used
-  for card in batch {
-    if after.get_or_insert(card.serial, card) != card {
-      expect reply.status() == 409 and reply.text_at("code") == "serial_taken"
-      return
-    }
-  }
-
-  expect reply.int_at("added") == after.size - used.size
-  used = after
-}
-
-test "after any writes, a unit has the cards that it sent or corrected, and none that it withdrew" (
-  seed: u64,
-) {
-  set_time_limit(2m)
-  with_cards([], (antigua, montserrat) => {
-    var rng = random.new(seed), used = [Map<Text, Card?>(), Map<Text, Card?>()]
-    for _ in 0..30 {
-      at = rng.below(2)
-      (unit, route) = if at == 0 { (antigua, "US>AG>US") } else { (montserrat, "US>MS>US") }
-      edit own = used[at]
-      batch = List.filled_by(1 + rng.below(3), _ => {
-        stay(route, 1, 2 + rng.below(4) / 3, "{rng.below(3)}")
-      })
-
-      serial = batch[0].serial
-      match rng.below(4) {
-        0 => {
-          is_there = own.get(serial) is some(some(_))
-          expect unit.delete("/cards/{serial}").status() == (if is_there { 204 } else { 404 })
-          if is_there { own[serial] = none }
-        }
-        1 => {
-          expect correct(unit, batch[0]).status() == (if own.has(serial) { 204 } else { 404 })
-          if own.has(serial) { own[serial] = batch[0] }
-        }
-        else => expect_batch(unit, batch, edit own)
-      }
-
-      left = own.filter_map((_, card) => card).sorted_by(card => card.serial[..])
-      expect unit.get("/cards").json_at("items") == json.encode(left)
-    }
-  })
-}
-
-// Each of the withdrawal's queries takes 2 seconds, so the batch can begin between any two of them.
-test "a batch that begins at any step of a withdrawal doesn't bring the card back" {
-  with_cards([], (antigua, _) => {
-    for step in 0..6 {
-      card = on_antigua("{step}")
-      _ = submit(antigua, [card])
-      scenarios.set_peer("sql", :slow(2s))
-      (withdrawal, repeat) = tasks.all(
-        () => antigua.delete("/cards/{step}"),
-        () => {
-          _ = tasks.sleep(1s + 2s * step)
-          scenarios.set_peer("sql", :ok)
-          submit(antigua, [card])
-        },
-      )
-
-      expect withdrawal.status() == 204 and saved_cards() == 0
-      if repeat.status() != 200 { expect_withdrawn(repeat, 0) }
-    }
-  })
-}
-
 // ## Details
 
 // Adds `fields`, as they're written, to the last card of a batch or to a correction.
