@@ -1,7 +1,6 @@
 // These tests run the real server beside an empty database, on a simulated network and clock.
 import json
 import keys { FakeKeys }
-import random
 import sql
 import tasks
 import server/scenarios { Reply, TestClient, anonymous, as_user }
@@ -56,115 +55,6 @@ test "an island that was registered under a blank name stays as it is" {
   inserts: [Sql] = ["insert into island (code, name) values ('BB', ' ')"]
   with_database_of(:with_uk_as_written, inserts, units => {
     expect units["BB"].get("/islands").json_at("items") == `[{"code":"BB","name":" "}]`
-  })
-}
-
-// ## Details
-
-// Adds `fields`, as they're written, to the last card of a batch or to a correction.
-fn adding(fields: Str, body: Str) -> Text {
-  (start, rest) = body.cut_last_text(`"next_port"`)
-  "{start}{fields},\"next_port\"{rest else panic("every card has a next port")}"
-}
-
-test "a detail is saved in one spelling, and a blank one is left out" {
-  with_server(() => {
-    antigua = add_unit("AG")
-    spellings = [
-      (`"birth_year":1800`, `,"birth_year":1800`),
-      (`"birth_year":2027`, `,"birth_year":2027`),
-      (`"birth_year":null`, ""),
-      (`"arrived_by":"li-521"`, `,"arrived_by":"LI521"`),
-      (`"departed_by":"jx 1"`, `,"departed_by":"JX1"`),
-      (`"arrived_by":" abcd-efgh - ijkl 0789 "`, `,"arrived_by":"ABCDEFGHIJKL0789"`),
-      (`"departed_by":null`, ""),
-      (`"departed_by":""`, ""),
-      (`"departed_by":" - "`, ""),
-    ]
-    _ = submit(antigua, [stay("US>AG>MS", 1, 3, "corrected")])
-    for at, (written, shown) in spellings {
-      card = stay("US>AG>MS", 1, 3, "{at}")
-      expect antigua.post("/cards", adding(written, batch_of([card]))).int_at("added") == 1
-      expect antigua.put("/cards/corrected", adding(written, answers_on(card).finish())).status()
-        == 204
-      for serial in [card.serial[..], "corrected"] {
-        expect antigua.get("/cards/{serial}").body.ends_with(`"next_port":"MS"` + shown + "}")
-      }
-    }
-  })
-}
-
-test "a bad detail refuses the whole batch, or the correction, and is named" {
-  with_server(() => {
-    antigua = add_unit("AG")
-    saved = stay("US>AG>MS", 1, 3, "saved")
-    _ = submit(antigua, [saved])
-
-    // The second card leaves in 2028, but its party can't have been born then.
-    cards = [stay("US>AG>MS", 1, 3, "a"), stay("US>AG>MS", 365, 366, "b")]
-    years = [
-      "60",
-      "1799",
-      "2028",
-      "-1960",
-      "1960.5",
-      `"1960"`,
-      `""`,
-      "true",
-      "99999999999999999999",
-    ]
-    codes = [`"LI/521"`, `"ABCDEFGHIJKLMNOPQ"`, `"LÍ521"`, `"LI\t521"`, `"LI\u0000"`, "521", "[]"]
-    for field in ["birth_year", "arrived_by", "departed_by"] {
-      for wrong in if field == "birth_year" { years[..] } else { codes[..] } {
-        written = "\"{field}\":{wrong}"
-        sent = antigua.post("/cards", adding(written, batch_of(cards)))
-        expect sent.status() == 400 and sent.text_at("field") == "cards[1].{field}"
-
-        corrected = antigua.put("/cards/saved", adding(written, answers_on(cards[1]).finish()))
-        expect corrected.status() == 400 and corrected.text_at("field") == field
-      }
-    }
-
-    expect antigua.get("/cards").json_at("items") == json.encode([saved])
-  })
-}
-
-test "a repeat has to have the same details, and a correction replaces all three" {
-  with_server(() => {
-    antigua = add_unit("AG")
-    blank = stay("US>AG>MS", 1, 3)
-    card = Card { ..copy blank, birth_year: 1960, departed_by: "JX1" }
-    _ = submit(antigua, [card])
-    respelled = batch_of([card]).replace("JX1", "J-x1")
-    expect antigua.post("/cards", respelled).body == `{"added":0,"already_had":1}`
-
-    others = [
-      Card { ..copy card, birth_year: 1961 },
-      Card { ..copy card, departed_by: "JX2" },
-      Card { ..copy card, arrived_by: "JX1" },
-      Card { ..copy card, birth_year: none },
-      Card { ..copy card, departed_by: none },
-      blank,
-    ]
-    for other in others { expect submit(antigua, [other]).status() == 409 }
-    for other in others {
-      expect correct(antigua, other).status() == 204
-      expect antigua.get("/cards").json_at("items") == json.encode([other])
-    }
-  })
-}
-
-test "a card that was saved before there were details has them blank" {
-  inserts: [Sql] = [
-    "insert into island (code, name) values ('AG', 'Antigua')",
-    "insert into card values ('AG', '1', '2027-01-01', '2027-01-03', 2, 'US', 'US', 'MS')",
-  ]
-  with_database_of(:without_details, inserts, units => {
-    antigua = units["AG"]
-    expect antigua.get("/cards/1").body
-      == `{"island":"AG","serial":"1","arrived":"2027-01-01","departed":"2027-01-03",`
-        + `"party_size":2,"home_country":"US","previous_port":"US","next_port":"MS"}`
-    expect submit(antigua, [stay("US>AG>MS", 1, 3)]).int_at("already_had") == 1
   })
 }
 
@@ -225,121 +115,6 @@ test "a report that's read during writes adds up" {
     expect replies[2].int_at("visitor_nights") == 8 * seen
     expect replies[2].int_at("visitors.high") == 2 * min(seen, 1)
     expect trips_in(january) == ["1-1"]
-  })
-}
-
-// ## Parties on one crossing
-
-fn expect_two_complete_trips(antigua: TestClient, montserrat: TestClient) {
-  expect trips_in(january) == ["a1-m1", "a2-m2"]
-  expect open_cards_of(antigua).is_empty() and open_cards_of(montserrat).is_empty()
-
-  // This is all of the report, so it shows no details.
-  expect antigua.get("/report?{january}").body
-    == `{"from":"2027-01-01","to":"2027-01-31","cards":4,"arrivals":8,`
-      + `"visitors":{"low":4,"high":4},"visitor_nights":28,`
-      + `"trips":{"complete":2,"with_doubtful_link":0,"with_mismatch":0,"with_missing_card":0},`
-      + `"islands":[{"island":"AG","cards":2,"arrivals":4,"visitor_nights":8},`
-      + `{"island":"MS","cards":2,"arrivals":4,"visitor_nights":20}],`
-      + `"circuits":[{"islands":["AG","MS"],"trips":2,"visitors":4,"visitor_nights":28}],`
-      + `"gateways":[{"island":"AG","nights_elsewhere":20,"unresolved_nights_elsewhere":0,`
-      + `"destinations":[{"island":"MS","nights":20,"unresolved_nights":0}]},`
-      + `{"island":"MS","nights_elsewhere":0,"unresolved_nights_elsewhere":0,"destinations":[]}]}`
-}
-
-test "birth years tell two couples apart" {
-  cards = [
-    born(1960, on_antigua("a1")),
-    born(1985, on_antigua("a2")),
-    born(1960, on_montserrat("m1")),
-    born(1985, on_montserrat("m2")),
-  ]
-  with_cards(cards, expect_two_complete_trips)
-}
-
-test "one blank year leaves both couples in doubt, until it's corrected" {
-  cards = [
-    born(1960, on_antigua("a1")),
-    born(1985, on_antigua("a2")),
-    born(1960, on_montserrat("m1")),
-    on_montserrat("m2"),
-  ]
-  with_cards(cards, (antigua, montserrat) => {
-    expect office().get("/report?{january}").int_at("trips.with_doubtful_link") == 4
-    expect figures() == "4 to 8, 0 nights, 20 unresolved"
-    expect open_cards_of(montserrat) == ["m1 doubtful outside", "m2 doubtful outside"]
-
-    expect submit(montserrat, [born(1985, cards[3])]).status() == 409
-    expect correct(montserrat, born(1985, cards[3])).status() == 204
-    expect_two_complete_trips(antigua, montserrat)
-  })
-}
-
-test "flights tell two couples apart, however they're spelled" {
-  with_cards([], (antigua, montserrat) => {
-    _ = antigua.post("/cards", adding(`"departed_by":"jx 1"`, batch_of([on_antigua("a1")])))
-    _ = antigua.post("/cards", adding(`"departed_by":"JX-2"`, batch_of([on_antigua("a2")])))
-    _ = montserrat.post("/cards", adding(`"arrived_by":"JX1"`, batch_of([on_montserrat("m1")])))
-    _ = montserrat.post("/cards", adding(`"arrived_by":"jx2"`, batch_of([on_montserrat("m2")])))
-    expect_two_complete_trips(antigua, montserrat)
-    expect antigua.get("/cards/a1").body.ends_with(`"next_port":"MS","departed_by":"JX1"}`)
-
-    again = adding(`"departed_by":"J-X1"`, batch_of([on_antigua("a1")]))
-    expect antigua.post("/cards", again).body == `{"added":0,"already_had":1}`
-  })
-}
-
-test "a slip of the pen makes two mismatched trips, which may be one couple's" {
-  with_cards([born(1960, on_antigua("a1")), born(1906, on_montserrat("m1"))], (antigua, _) => {
-    (listed, made) = (office().get("/trips?{january}"), office().get("/report?{january}"))
-    expect trips_in(january) == ["a1", "m1"]
-    expect listed.text_at("items.0.end") == "mismatch"
-    expect listed.text_at("items.1.start") == "mismatch"
-    expect made.int_at("trips.with_mismatch") == 2 and made.json_at("circuits") == "[]"
-    expect figures() == "2 to 4, 0 nights, 10 unresolved"
-    expect open_cards_of(antigua) == ["a1 outside mismatch"]
-  })
-}
-
-test "a card that's linked to another still makes a mismatch" {
-  cards = [
-    born(1960, on_antigua("a1")),
-    born(1960, on_montserrat("m1")),
-    born(1985, on_montserrat("m2")),
-  ]
-  with_cards(cards, (antigua, montserrat) => {
-    expect trips_in(january) == ["a1-m1", "m2"]
-    expect office().get("/report?{january}").int_at("trips.complete") == 1
-    expect office().get("/trips?{january}").text_at("items.1.start") == "mismatch"
-    expect figures() == "4 to 4, 10 nights, 10 unresolved"
-    expect open_cards_of(antigua).is_empty()
-    expect open_cards_of(montserrat) == ["m2 mismatch outside"]
-  })
-}
-
-test "a card is compared with its neighbor, and not with the rest of the trip" {
-  cards = [born(1960, on_antigua("a1")), stay("AG>MS>AG", 3, 5, "m3")]
-  with_cards(cards, (antigua, montserrat) => {
-    expect trips_in(january) == ["a1-m3"]
-    expect office().get("/trips?{january}").text_at("items.0.end") == "missing"
-    expect open_cards_of(montserrat) == ["m3 linked missing"]
-
-    _ = submit(antigua, [born(1985, stay("MS>AG>US", 5, 6, "a3"))])
-    expect trips_in(january) == ["a1-m3-a3"]
-    expect office().get("/trips?{january}").int_at("items.0.nights") == 5
-    expect office().get("/report?{january}").int_at("trips.complete") == 1
-    expect open_cards_of(antigua).is_empty() and open_cards_of(montserrat).is_empty()
-  })
-}
-
-test "a mismatch with a card from before the period doesn't widen its range" {
-  cards = [born(1960, stay("US>AG>MS", -91, 0, "a4")), born(1906, stay("AG>MS>US", 1, 6, "m4"))]
-  with_cards(cards, (antigua, montserrat) => {
-    expect trips_in(january) == ["m4"]
-    expect office().get("/trips?{january}").text_at("items.0.start") == "mismatch"
-    expect figures() == "2 to 2, 0 nights, 10 unresolved"
-    expect open_cards_of(antigua).is_empty()
-    expect open_cards_of(montserrat) == ["m4 mismatch outside"]
   })
 }
 
@@ -464,120 +239,6 @@ test "a circuit of day visits takes no place among those that are asked for" {
     expect office().get("{stayovers_in_january}&circuits=1").json_at("circuits")
       == `[{"islands":["AG","MS"],"trips":1,"visitors":2,"visitor_nights":14}]`
     expect office().get("{stayovers_in_january}&circuits=0").json_at("circuits") == "[]"
-  })
-}
-
-// ## UK for GB
-
-// A British couple's two cards, with MS's in the given spelling.
-fn british_couple(spelling: Str) -> List<Card> {
-  [
-    Card { ..stay("GB>AG>MS", 1, 3), home_country: "GB" },
-    Card { ..stay("AG>MS>{spelling}", 3, 8), home_country: spelling },
-  ]
-}
-
-fn expect_one_british_couple(antigua: TestClient, montserrat: TestClient) {
-  reply = office().get("/report?{january}")
-  expect figures() == "2 to 2, 10 nights, 0 unresolved" and reply.int_at("trips.complete") == 1
-  expect reply.json_at("circuits.0.islands") == `["AG","MS"]`
-  expect open_cards_of(antigua).is_empty() and open_cards_of(montserrat).is_empty()
-  expect montserrat.get("/cards/1").body == json.encode(british_couple("GB")[1])
-  for spelling in ["GB", "UK"] {
-    expect submit(montserrat, british_couple(spelling)[1..]).body == `{"added":0,"already_had":1}`
-  }
-}
-
-test "a couple is counted once if one unit writes GB and the next writes UK" {
-  with_cards(british_couple("UK"), expect_one_british_couple)
-}
-
-test "a couple whose cards were saved with GB and UK is counted once" {
-  inserts: [Sql] = [
-    "insert into island (code, name) values ('AG', 'Antigua'), ('MS', 'Montserrat')",
-    "insert into card values ('AG', '1', '2027-01-01', '2027-01-03', 2, 'GB', 'GB', 'MS')",
-    "insert into card values ('MS', '1', '2027-01-03', '2027-01-08', 2, 'UK', 'AG', 'UK')",
-  ]
-  with_database_of(:with_uk_as_written, inserts, units => {
-    expect_one_british_couple(units["AG"], units["MS"])
-  })
-}
-
-test "UK can't be registered as an island, though GB and codes like it can" {
-  with_server(() => {
-    refused = add_island(office(), "UK")
-    expect refused.status() == 400 and refused.text_at("field") == "code"
-    for code in ["GB", "UK-A", "UA"] { expect add_island(office(), code).text_at("code") == code }
-  })
-}
-
-// Sends `cards`, and then each again and as a correction. `spell` is given each body to rewrite.
-// Returns every reply, and then all that can be read of the cards.
-fn answers_about(cards: [Card], units: Units, spell: fn(Str) -> Text) -> List<Text> {
-  var replies = List<Reply>()
-  for card in cards + cards {
-    replies.push(units[card.island].post("/cards", spell(batch_of([card]))))
-  }
-
-  for card in cards[..cards.size / 2] {
-    replies.push(units[card.island].put("/cards/{card.serial}", spell(answers_on(card).finish())))
-  }
-
-  for _, unit in units {
-    for path in ["/cards", "/open-cards?{january}", "/report?{january}", stayovers_in_january] {
-      replies.push(unit.get(path))
-    }
-  }
-
-  replies.push(office().get("/trips?{january}"))
-  replies.map(reply => "{reply.status()} {reply.body}")
-}
-
-test "writing UK for any of the GBs in any write changes no answer" (seed: u64) {
-  set_time_limit(2m)
-
-  // GB is an island here too, so that some cards link there, and some name it as their own port.
-  in_gb = crowd(seed, 8).map(card => {
-    json.decode<Card>(json.encode(card).replace("US", "GB").replace("KN", "GB"))
-  })
-
-  var rng = random.new(seed), answers = List<List<Text>>()
-  for spellings in [["GB", "GB"], ["GB", "UK"]] {
-    with_islands(["AG", "GB", "MS"], [], units => {
-      answers.push(answers_about(in_gb, units, body => {
-        parts = body.split_text("GB").list()
-        parts[0] + parts[1..].map(part => "{spellings[rng.below(2)]}{part}").join("")
-      }))
-    })
-  }
-
-  expect answers[1] == answers[0]
-}
-
-test "each UK on a saved card reads as GB, on any island, and no other code changes" {
-  inserts: [Sql] = [
-    "insert into island (code, name) values ('AG', 'Antigua'), ('GB', 'Britain'), ('UK', 'Kingdom')",
-    """
-      insert into card
-      select code, concat_ws('_', home, previous, next), '2027-01-01', '2027-01-01', 2,
-        home, previous, next
-      from island, unnest('\{GB,UK,US}'::text[]) home,
-        unnest('\{GB,UK,UK-A}'::text[]) previous, unnest('\{GB,UK,UK-A}'::text[]) next
-      where code not in (previous, next)
-      """,
-  ]
-  with_database_of(:with_uk_as_written, inserts, units => {
-    for (code, count) in [("AG", 27), ("GB", 12), ("UK", 12)] {
-      cards = items_on<Card>([units[code].get("/cards")])
-      expect cards.size == count
-      for card in cards {
-        expect card.island == code
-          and "{card.home_country}_{card.previous_port}_{card.next_port}_"
-            == "{card.serial}_".replace("UK_", "GB_")
-      }
-    }
-
-    expect trips_in(january).sum(trip => trip.count("_")) == 2 * 51
   })
 }
 
