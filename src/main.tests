@@ -1,120 +1,22 @@
-// These tests run the real server beside an empty database, on a simulated network and clock.
-import json
+// How the server starts. The tests of its routes are in scenes/, with a file for each subject.
 import keys { FakeKeys }
-import sql
-import tasks
-import server/scenarios { Reply, TestClient, anonymous, as_user }
-import ./scenes/calls {
-  ListedTrip, add_island, answers_on, batch_of, correct, figures, items_on, january, office,
-  open_cards_of, pages_of, replace_token, saved_cards, stayovers_in_january, submit, trips_in,
-}
-import ./scenes/setup {
-  add_unit, Units, three_islands, with_cards, with_database_of, with_islands, with_server,
-}
+import server/scenarios
 
-with scenarios, Keys, KeyChecks = setup.fake_keys()
+with scenarios
 
-test "the office registers each island once, under a well-formed code" {
-  with_server(() => {
-    expect add_island(anonymous(), "BB").status() == 401
-    expect add_island(office(), "BB").body == `{"code":"BB","name":"Isle BB"}`
-    expect add_island(office(), "BB").status() == 409
-    expect add_island(office(), "BGI").status() == 400
+fn expect_token_refused() {
+  scenarios.run(main, autostart: false, () => {
+    ended = scenarios.run_command("")
+    expect ended.exit_code == 2 and ended.stderr.contains("ADMIN_TOKEN")
   })
 }
 
-test "an island's name can't be only white space, and any other is kept as it's written" {
-  with_server(() => {
-    for name in ["", " ", "\t", "\u{A0}", " \r\n\u{3000}", "\u{200B}"] {
-      refused =
-        office().post("/islands", json.object().text("code", "BB").text("name", name).finish())
-      expect refused.status() == 400 and refused.text_at("field") == "name"
-    }
-
-    expect office().get("/islands").int_at("items.size") == 0
-    for (code, name) in [
-      ("BB", "Barbados"),
-      ("CW", "Curaçao"),
-      ("LC", "Saint Lucia"),
-      ("MS", " M "),
-    ] {
-      added =
-        office().post("/islands", json.object().text("code", code).text("name", name).finish())
-      expect added.status() == 201 and added.text_at("name") == name
-    }
-  })
+test "the server won't start without the office's token"
+    with Keys, KeyChecks = FakeKeys.with_keys([]) {
+  expect_token_refused()
 }
 
-test "an island that was registered under a blank name stays as it is" {
-  inserts: [Sql] = ["insert into island (code, name) values ('BB', ' ')"]
-  with_database_of(:with_uk_as_written, inserts, units => {
-    expect units["BB"].get("/islands").json_at("items") == `[{"code":"BB","name":" "}]`
-  })
-}
-
-// ## Options
-
-fn expect_refused(client: TestClient, path: Str, field: Str) {
-  reply = client.get(path)
-  expect (path, reply.status()) == (path, 400) and reply.text_at("field") == field
-}
-
-test "an option that a route doesn't take is refused, and named" {
-  with_server(() => {
-    antigua = add_unit("AG")
-    expect_refused(antigua, "/report?{january}&day-visits=exclude", "day-visits")
-    expect_refused(antigua, "/report?{january}&island=AG", "island")
-    expect_refused(office(), "/trips?{january}&day_visits=exclude", "day_visits")
-    expect_refused(antigua, "/open-cards?{january}&day_visits=exclude", "day_visits")
-    expect_refused(antigua, "/cards?from=2027-01-01", "from")
-    expect antigua.get("/report?{january}&circuits=5&day_visits=exclude").status() == 200
-  })
-}
-
-// This finds the routes by itself, so a new one has to be listed here, with its options as in
-// README.md. Each is tried with every route's options, and with slips in each.
-test "each read takes its own options, and refuses any other name" {
-  period = ["from=2027-01-01", "to=2027-01-31"][..]
-  paging = ["limit=1", "after="][..]
-  options = Map.of_pairs([
-    ("/cards", copy paging),
-    ("/open-cards", period + paging),
-    ("/trips", period + paging),
-    ("/report", period + ["circuits=5", "day_visits=exclude"]),
-  ])
-  names = Set.of(options.values().flat_map(own => own).map(option => option.cut('=').0)).keys()
-  slips = names.flat_map(name => [name.upper_ascii(), "{name}s", "{name}[]", "{name} ", name[1..]])
-  with_server(() => {
-    antigua = add_unit("AG")
-    for (method, path) in scenarios.served_routes() {
-      if method != "GET" or path is "/healthz" | "/islands" | "/cards/:serial" { continue }
-      (client, own) = (if path == "/trips" { office() } else { copy antigua }, options[path])
-      query = own.join("&")
-      expect client.get("{path}?{query}").status() == 200
-      expect client.get("{path}?&{query.replace("t=", "%74=").replace("to=", "%74o=")}&").status()
-        == 200
-
-      for name in names + slips + ["é", "a=b&c"] {
-        if own.any(option => option.starts_with("{name}=")) { continue }
-        written = name.percent_encode()
-        expect_refused(client, "{path}?{query}&{written}=1", name)
-
-        // It's named even with no value, or in the place of an option that's needed.
-        expect_refused(client, "{path}?{written}&{own[1..].join("&")}", name)
-      }
-    }
-  })
-}
-
-test "the wrong token is refused before an unknown option" {
-  with_server(() => {
-    antigua = add_unit("AG")
-    for path in ["/report", "/trips", "/open-cards", "/cards"] {
-      expect anonymous().get("{path}?island=AG").status() == 401
-    }
-
-    expect antigua.get("/trips?island=AG").status() == 403
-    expect office().get("/open-cards?island=AG").status() == 403
-    expect office().get("/cards?island=AG").status() == 403
-  })
+test "the server won't start if the office's token has only 15 bytes"
+    with Keys, KeyChecks = FakeKeys.with_keys([("ADMIN_TOKEN", "123456789012345".bytes)]) {
+  expect_token_refused()
 }
