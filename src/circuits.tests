@@ -1,17 +1,4 @@
-import ./card { Card }
-import ./samples { islands, stay }
-
-// A party that spends two nights on each of `stops`, from day `start`.
-fn tour(stops: Str, start: Int, party_size: Int) -> List<Card> {
-  ports = "US>{stops}>US".split('>').list()
-  var cards = List<Card>()
-  for at in 0..ports.size - 2 {
-    card = stay(ports[at..at + 3].join(">"), start + 2 * at, start + 2 * at + 2)
-    cards.push(Card { ..card, party_size })
-  }
-
-  cards
-}
+import ./samples { islands, tour }
 
 test "circuits keep their order of stops, and are ranked by visitors and then by name" {
   cards =

@@ -70,3 +70,13 @@ pub fn in_cohort(cards: [Card], home_country: Str, party_size: Int) -> List<Card
     Card { ..card, serial: "{home_country}-{party_size}-{card.serial}", home_country, party_size }
   })
 }
+
+// A party from the US that spends `nights` on each of `stops`, such as "AG>MS", from day `start`.
+pub fn tour(stops: Str, start: Int, party_size: Int, nights: Int = 2) -> List<Card> {
+  ports = "US>{stops}>US".split('>').list()
+  stays = List.filled_by(ports.size - 2, at => {
+    stay(ports[at..at + 3].join(">"), start + nights * at, start + nights * (at + 1), "{at}")
+  })
+
+  in_cohort(stays, "US", party_size)
+}

@@ -8,7 +8,7 @@ import ../samples { born, on_antigua, on_montserrat, stay }
 import ./calls {
   answers_on, batch_of, correct, figures, january, office, open_cards_of, submit, trips_in,
 }
-import ./setup { add_unit, with_cards, with_database_of, with_server }
+import ./setup { add_unit, three_islands, with_cards, with_database_of, with_islands, with_server }
 
 with scenarios, Keys, keys.KeyChecks = setup.fake_keys()
 
@@ -179,6 +179,27 @@ test "flights tell two couples apart, however they're spelled" {
 
     again = adding(`"departed_by":"J-X1"`, batch_of([on_antigua("a1")]))
     expect antigua.post("/cards", again).body == `{"added":0,"already_had":1}`
+  })
+}
+
+test "a flight with a leading zero, or NA, is another flight, even on a card dated far ahead" {
+  with_islands(three_islands, [], units => {
+    flight = each("LI 0521", "NA")
+    left = adding(`"departed_by":"LI521"`, batch_of([on_antigua("a")]))
+    came = adding("\"arrived_by\":\"{flight}\"", batch_of([on_montserrat("m")]))
+    expect units["AG"].post("/cards", left.replace("2027", "2072")).status() == 200
+    expect units["MS"].post("/cards", came.replace("2027", "2072")).status() == 200
+
+    path = "/report?from=2072-01-01&to=2072-01-31"
+    apart = office().get(path)
+    expect apart.json_at("visitors") == `{"low":2,"high":4}`
+    expect apart.int_at("trips.with_mismatch") == 2
+
+    corrected = adding(`"arrived_by":"li-521"`, answers_on(on_montserrat("m")).finish())
+    expect units["MS"].put("/cards/m", corrected.replace("2027", "2072")).status() == 204
+    joined = office().get(path)
+    expect joined.json_at("visitors") == `{"low":2,"high":2}`
+    expect joined.int_at("trips.complete") == 1
   })
 }
 

@@ -4,7 +4,7 @@ import keys
 import server/scenarios { anonymous }
 import ../samples { born, on_antigua, stay }
 import ./calls { january, office, open_cards_of, submit }
-import ./setup { add_unit, with_cards, with_server }
+import ./setup { add_unit, three_islands, with_cards, with_islands, with_server }
 
 with scenarios, Keys, keys.KeyChecks = setup.fake_keys()
 
@@ -29,6 +29,16 @@ test "a unit's open cards are listed once, by arrival and then serial, however t
     expect antigua.get("/open-cards?{january}").json_at("items.0")
       == `{"card":` + json.encode(first) + `,"before":"outside","after":"mismatch"}`
     expect open_cards_of(antigua, "from=2030-01-01&to=2030-01-01").is_empty()
+  })
+}
+
+test "a part of a registered island is outside the region, so only the next card is open" {
+  with_islands(three_islands, [stay("US>AG>KN-N", 1, 3), stay("AG>KN>US", 3, 8)], units => {
+    reply = office().get("/report?{january}")
+    expect reply.json_at("visitors") == `{"low":4,"high":4}`
+    expect reply.int_at("trips.complete") == 1 and reply.int_at("trips.with_missing_card") == 1
+    expect open_cards_of(units["AG"]).is_empty()
+    expect open_cards_of(units["KN"]) == ["1 missing outside"]
   })
 }
 

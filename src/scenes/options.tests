@@ -1,8 +1,8 @@
 // A report or a list refuses a name in its query that it doesn't take.
 import keys
 import server/scenarios { TestClient, anonymous }
-import ./calls { january, office }
-import ./setup { add_unit, with_server }
+import ./calls { january, office, stayovers_in_january }
+import ./setup { add_unit, three_islands, with_islands, with_server }
 
 with scenarios, Keys, keys.KeyChecks = setup.fake_keys()
 
@@ -20,6 +20,14 @@ test "an option that a route doesn't take is refused, and named" {
     expect_refused(antigua, "/open-cards?{january}&day_visits=exclude", "day_visits")
     expect_refused(antigua, "/cards?from=2027-01-01", "from")
     expect antigua.get("/report?{january}&circuits=5&day_visits=exclude").status() == 200
+  })
+}
+
+test "a bad or repeated option is named, unless there's an unknown one too" {
+  with_islands(three_islands, [], _ => {
+    expect_refused(office(), "/report?{january}&circuits=-1", "circuits")
+    expect_refused(office(), "/report?{january}&circuits=-1&island=AG", "island")
+    expect_refused(office(), "{stayovers_in_january}&day_visits=include", "day_visits")
   })
 }
 

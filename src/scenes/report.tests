@@ -3,7 +3,7 @@ import keys
 import tasks
 import server/scenarios { Reply, anonymous }
 import ../card { Card }
-import ../samples { in_cohort, stay }
+import ../samples { in_cohort, stay, tour }
 import ./calls { january, office, stayovers_in_january, submit, trips_in }
 import ./setup { three_islands, with_cards, with_islands }
 
@@ -46,6 +46,21 @@ test "a circuit that crosses three months is whole in each, while their nights a
 
     // The party was here all through February, but didn't arrive anywhere in it.
     expect antigua.get("/report?from=2027-02-01&to=2027-02-28").json_at("circuits") == "[]"
+  })
+}
+
+test "a report shows the 20 circuits with the most visitors, unless it's asked for more" {
+  codes: List<Text> = ["AG", "BB", "KN", "LC", "MS"]
+  pairs = codes.flat_map(from => codes.filter(to => to != from).map(to => "{from}>{to}"))
+  var cards = tour("AG>BB>KN", 1, party_size: 21, nights: 1)
+  for at, stops in pairs { cards.append(tour(stops, 1, party_size: at + 1, nights: 1)) }
+
+  with_islands(codes, cards, _ => {
+    for (option, count) in [("", 20), ("&circuits=21", 21)] {
+      reply = office().get("/report?{january}{option}")
+      expect reply.int_at("circuits.size") == count
+      for at in 0..count { expect reply.int_at("circuits.{at}.visitors") == 21 - at }
+    }
   })
 }
 

@@ -113,6 +113,34 @@ test "a listing goes on through a repeat, a refused write and a stay in another 
   })
 }
 
+test "a listing is stopped by a stay within a day of its period, and not by one that's further" {
+  with_islands(three_islands, [stay("US>KN>US", 2, 4), on_montserrat("m")], units => {
+    for (arrived, departed, is_near) in [
+      (-3, -1, false),
+      (33, 35, false),
+      (-3, 0, true),
+      (32, 35, true),
+    ] {
+      first = office().get(first_page)
+      card = stay("US>AG>US", arrived, departed, "{arrived}_{departed}")
+      expect submit(units["AG"], [card]).int_at("added") == 1
+
+      second = page_after(first)
+      if is_near { expect_list_changed(second) } else { expect second.status() == 200 }
+    }
+  })
+}
+
+test "a listing is stopped by a withdrawal, even if the card is brought back as it was" {
+  kitts = stay("US>KN>US", 2, 4, "k")
+  with_islands(three_islands, [kitts, on_montserrat("m")], units => {
+    first = office().get(first_page)
+    expect units["KN"].delete("/cards/k").status() == 204
+    expect correct(units["KN"], kitts).status() == 204
+    expect_list_changed(page_after(first))
+  })
+}
+
 // Lists the trips a card at a time, and calls `meanwhile` between pages. Returns the cards that
 // were shown and arrived in the period, or none if the listing was stopped.
 fn cards_listed(from: Int, to: Int, meanwhile: fn()) -> List<Card>? {
@@ -239,5 +267,16 @@ test "a listing's damaged cursor is refused, and one without its count can't go 
     }
 
     expect_list_changed(office().get("{first_page}&after={next.cut('.').1 else ""}"))
+  })
+}
+
+test "a cursor's count has to be written as it was given, and its damage is named first" {
+  with_cards([on_antigua("a"), on_montserrat("m")], (_, _) => {
+    next = office().get(first_page).text_at("next")
+    place = next.strip_prefix("2.") else panic("each unit sent one batch")
+    for count in ["", "02", "3", "x"] {
+      expect_list_changed(office().get("{first_page}&after={count}.{place}"))
+      expect office().get("{first_page}&after={count}.{place}x").status() == 400
+    }
   })
 }

@@ -7,7 +7,7 @@ import server/scenarios { Reply, TestClient }
 import ../card { Card }
 import ../samples { on_antigua, stay }
 import ./calls { correct, items_on, january, office, saved_cards, submit }
-import ./setup { add_unit, with_cards, with_server }
+import ./setup { add_unit, three_islands, with_cards, with_islands, with_server }
 
 with scenarios, Keys, keys.KeyChecks = setup.fake_keys()
 
@@ -37,6 +37,27 @@ test "a batch with a withdrawn serial is refused whole, on that island only" {
     theirs = stay("US>MS>US", 2, 5, "a2")
     expect correct(montserrat, theirs).status() == 404
     expect submit(montserrat, [theirs]).int_at("added") == 1
+  })
+}
+
+test "a batch is refused for a bad card, then for a withdrawn serial, then for one that's taken" {
+  (a1, a2) = (stay("US>AG>US", 1, 3, "a1"), stay("US>AG>US", 2, 5, "a2"))
+  with_islands(three_islands, [a1, a2], units => {
+    antigua = units["AG"]
+    expect antigua.delete("/cards/a2").status() == 204
+    batch = [stay("US>AG>US", 1, 4, "a1"), a2, stay("US>AG>AG", 1, 3, "a3")]
+
+    bad = submit(antigua, batch)
+    expect bad.status() == 400 and bad.text_at("field") == "cards[2].next_port"
+    expect_withdrawn(submit(antigua, batch[..2]), 1)
+    taken = submit(antigua, batch[..1])
+    expect taken.status() == 409 and taken.text_at("code") == "serial_taken"
+    expect taken.text_at("field") == "cards[0].serial"
+
+    // A correction that's refused brings nothing back.
+    corrected = correct(antigua, stay("US>AG>AG", 2, 5, "a2"))
+    expect corrected.status() == 400 and corrected.text_at("field") == "next_port"
+    expect_withdrawn(submit(antigua, [a2]), 0)
   })
 }
 
