@@ -7,5 +7,6 @@ limits src/main.stet
 
   // One file says which rows a statement can reach. Plain SQL can reach any.
   only src/access may use server/tables
-  only src/region may use src/access.every_card
+  only src/queries may use src/access.every_card
+  only src/region may use src/queries.stet
   nobody may use db.unchecked

@@ -109,7 +109,7 @@ pub fn rows_to_change(edit tx: Tx, unit: Unit) -> OwnRows {
   OwnRows { cards: Cards.writable(owner), withdrawals: Withdrawals.writable(owner) }
 }
 
-// Every island's, for chaining. package.stet lets only region.stet call this.
+// Every island's, for chaining. package.stet lets only queries.stet call this.
 pub fn every_card() -> sql.Rows<Cards> { Cards.whole().shared().read_only() }
 
 pub type CardChanges {}

@@ -5,8 +5,6 @@ import json { Json }
 import server/db { Page, Tx }
 import server/http { Later, SignedIn, Staff }
 import server/owned
-import server/row
-import server/slots
 import server/verbs { Verbs }
 import ./access { Caller, Unit }
 import ./card { Card, Cohort, max_nights }
@@ -14,8 +12,10 @@ import ./compute
 import ./open_cards { OpenCard }
 import ./options
 import ./period { Period }
+import ./queries
 import ./report { DayVisits, Report }
-import ./trips { End, Trip }
+import ./trips { End }
+import ./turns { read_in_turn }
 
 pub fn add_routes(edit router: http.Router<Caller>) {
   router.with(http.Options { time_limit: 2m, cpu: 60s, memory: 2560 << 20 }, group => {
@@ -23,45 +23,6 @@ pub fn add_routes(edit router: http.Router<Caller>) {
     group.read("GET /open-cards", list_open_cards)
     group.read("GET /report", show_report)
   })
-}
-
-// Reads the database as it was at one moment, when it's this caller's turn. Chaining is slow and
-// large, so it mustn't take every connection, or one caller every turn. An ordinary snapshot would
-// be ended after 3 seconds of chaining.
-fn read_in_turn<R>(work: concurrent fn(edit Tx) -> R fails error.Error) -> R {
-  slots.run_when_free("chaining", () => 4, forever, max_per_tenant: 2, () => {
-    var no_output = ()
-    db.long_snapshot(edit no_output, (tx, _) => work(edit tx))
-  }) else fail error.unavailable("the time ran out while other reports were running")
-}
-
-fn read_islands(edit tx: Tx) -> Set<Text> {
-  Set.of(tx.all<Text>("select code from {access.islands()}"))
-}
-
-// The proofs of `whole_trips` suppose that these two queries return what it asks for, so
-// main.tests compares them with the plain version.
-fn read_trips(edit tx: Tx, period: Period, islands: Set<Text>) -> List<Trip> {
-  cards = access.every_card()
-  cohorts = tx.all<Cohort>("""
-    select distinct home_country, party_size from {cards}
-    where arrived between {period.from} and {period.to}
-    """)
-
-  period.whole_trips(cohorts, islands, (cohort, window) => tx.all<Card>("""
-    select * from {cards}
-    where home_country = {cohort.home_country} and party_size = {cohort.party_size}
-      and departed >= date '1970-01-01' + {window.first}::int
-      and arrived between date '1970-01-01' + {window.first - max_nights}::int
-        and date '1970-01-01' + {window.last}::int
-    """))
-}
-
-// The trips of every island that have an arrival on the dates of `page`, which is in their order.
-fn trips_during(edit tx: Tx, page: [Card]) -> List<Trip> {
-  (some(first), some(last)) = (page.first(), page.last()) else return []
-  islands = read_islands(edit tx)
-  read_trips(edit tx, Period { from: first.arrived, to: last.arrived }, islands)
 }
 
 data TripView is Json { start: End, end: End, nights: Int, cards: List<Card> }
@@ -88,17 +49,9 @@ fn page_of_unchanged_cards(
   period: Period,
   wanted: db.PageRequest,
 ) -> Page<Card> {
-  days = period.days_of_rivals()
-  changes = row.required(tx.one<Int>("""
-    select count(*) from {access.card_changes(office)}
-    where days && daterange(
-      date '1970-01-01' + {days.first}::int, date '1970-01-01' + {days.last}::int, '[]')
-    """))
-
-  rows = access.every_card().where("arrived between {period.from} and {period.to}")
+  changes = queries.count_changes(edit tx, office, period.days_of_rivals())
   after = wanted.after.map(cursor => copy (cursor.cut('.').1 else cursor))
-  page =
-    tx.page<Card>(rows, "arrived, island, serial", db.PageRequest { after, limit: wanted.limit })
+  page = queries.page_of_arrivals(edit tx, period, db.PageRequest { after, limit: wanted.limit })
   if wanted.after is some(cursor) and not cursor.starts_with("{changes}.") {
     fail error.conflict(
       "cards have changed since the first page, so start again from there",
@@ -112,7 +65,7 @@ fn page_of_unchanged_cards(
 // Each trip is shown at its first card in the period. So a page may have fewer trips than its
 // limit, or none, without being the last.
 fn trips_opened_by(edit tx: Tx, page: Page<Card>, period: Period) -> Page<TripView> {
-  found = trips_during(edit tx, page.items)
+  found = queries.trips_during(edit tx, page.items)
   by_opening_card = Map.of(found, trip => {
     (
       trip.cards.first_where(card => period.has(card)) else panic("it has a card in the period"),
@@ -140,7 +93,7 @@ fn list_open_cards(
   read_in_turn(tx => {
     rows = access.own_cards(unit).where("arrived between {period.from} and {period.to}")
     page = tx.page<Card>(rows, "arrived, serial", wanted)
-    found = trips_during(edit tx, page.items)
+    found = queries.trips_during(edit tx, page.items)
     Page { items: compute.aside(() => open_cards.among(page.items, found)), next: page.next }
   })
 }
@@ -156,8 +109,8 @@ fn show_report(
   options.allow_only(request, ["from", "to", "circuits", "day_visits"])
   (period, detail) = (dates.read(), choices.read())
   read_in_turn(tx => {
-    islands = read_islands(edit tx)
-    found = read_trips(edit tx, period, islands)
+    islands = queries.islands(edit tx)
+    found = queries.trips_in(edit tx, period, islands)
     compute.aside(() => report.build(found, period, islands, detail.circuits, detail.day_visits))
   })
 }
