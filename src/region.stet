@@ -9,6 +9,7 @@ import server/verbs { Verbs }
 import ./access { Caller, Unit }
 import ./card { Card, Cohort, max_nights }
 import ./compute
+import ./cursor
 import ./open_cards { OpenCard }
 import ./options
 import ./period { Period }
@@ -36,30 +37,36 @@ fn list_trips(
   options.allow_only(request, ["from", "to", "limit", "after"])
   (period, wanted) = (dates.read(), paging.read().page())
   read_in_turn(tx => {
-    page = page_of_unchanged_cards(edit tx, office, period, wanted)
+    changes = queries.count_changes(edit tx, office, period.days_of_rivals())
+    page = page_of_unchanged_cards(edit tx, period, wanted, changes)
     trips_opened_by(edit tx, page, period)
   })
 }
 
-// A page of the period's cards. Fails with 409 if, since the first page, a card has changed that
-// could move one of them to another trip. For that, a cursor starts with a count of such changes.
+// A page of the period's cards. `changes` counts the writes that could have moved one of them to
+// another trip, and this fails with 409 if there have been more since the first page.
 fn page_of_unchanged_cards(
   edit tx: Tx,
-  office: Staff<Caller>,
   period: Period,
   wanted: db.PageRequest,
+  changes: Int,
 ) -> Page<Card> {
-  changes = queries.count_changes(edit tx, office, period.days_of_rivals())
-  after = wanted.after.map(cursor => copy (cursor.cut('.').1 else cursor))
-  page = queries.page_of_arrivals(edit tx, period, db.PageRequest { after, limit: wanted.limit })
-  if wanted.after is some(cursor) and not cursor.starts_with("{changes}.") {
+  sent = wanted.after.map(written => cursor.read(written))
+  page = queries.page_of_arrivals(edit tx, period, db.PageRequest {
+    after: sent?.place,
+    limit: wanted.limit,
+  })
+
+  // Reading the page is what checks the place. It comes first so that a damaged cursor gets 400,
+  // and isn't taken for a change to the cards.
+  if sent is some(earlier) and not earlier.is_current(changes) {
     fail error.conflict(
       "cards have changed since the first page, so start again from there",
       code: "list_changed",
     )
   }
 
-  Page { items: page.items, next: page.next.map(place => "{changes}.{place}") }
+  Page { items: page.items, next: page.next.map(place => cursor.write(changes, place)) }
 }
 
 // Each trip is shown at its first card in the period. So a page may have fewer trips than its
