@@ -116,8 +116,7 @@ fn submit(unit: Unit, edit tx: Tx, batch: Batch) -> Receipt {
 }
 
 fn list_cards(unit: Unit, request: http.Request, paging: Later<owned.Wanted<1000>>) -> Page<Card> {
-  options.allow_only(request, ["limit", "after"])
-  db.page<Card>(access.own_cards(unit), "serial", paging.read().page())
+  db.page<Card>(access.own_cards(unit), "serial", options.read(request, paging).page())
 }
 
 fn show_card(unit: Unit, serial: Serial) -> Card {

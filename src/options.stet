@@ -1,12 +1,32 @@
-// The library ignores a name in a query that no input has, so a misspelled option would get an
-// answer to another question.
+// Reads a route's options from its query. The library ignores a name that no input has, so without
+// this a misspelled option would get an answer to another question.
 import error
+import format
 import url
-import server/http
+import server/http { InQuery, Input, Later, Query }
 
-// Fails with 400 if the query has a name that isn't one of `names`. Take the route's inputs as
-// `http.Later` and read them after this, so that `form=` is named, and not the missing `from`.
-pub fn allow_only(request: http.Request, names: [Str]) {
+// Fails with 400 if the query has a name that isn't one of the input's fields. That's checked
+// before the input is read, so that `form=` is named, and not the missing `from`.
+pub fn read<T: Query + Input>(request: http.Request, input: Later<T>) -> T {
+  allow_only(request, names_in<T>())
+  input.read()
+}
+
+// The same, for a route whose options are the fields of two records.
+pub fn read_both<A: Query + Input, B: Query + Input>(
+  request: http.Request,
+  first: Later<A>,
+  second: Later<B>,
+) -> (A, B) {
+  allow_only(request, names_in<A>() + names_in<B>())
+  (first.read(), second.read())
+}
+
+fn names_in<T: Query>() -> List<Str> {
+  format.names_of<T, InQuery>() catch _ { panic("a query is a record, so it has names") }
+}
+
+fn allow_only(request: http.Request, names: [Str]) {
   query = request.target().cut('?').1 else return
   for param in url.parse_query(query) {
     if not names.has(param.name) {

@@ -34,11 +34,10 @@ fn list_trips(
   dates: Later<Period>,
   paging: Later<owned.Wanted<1000>>,
 ) -> Page<TripView> {
-  options.allow_only(request, ["from", "to", "limit", "after"])
-  (period, wanted) = (dates.read(), paging.read().page())
+  (period, wanted) = options.read_both(request, dates, paging)
   read_in_turn(tx => {
     changes = queries.count_changes(edit tx, office, period.days_of_rivals())
-    page = page_of_unchanged_cards(edit tx, period, wanted, changes)
+    page = page_of_unchanged_cards(edit tx, period, wanted.page(), changes)
     trips_opened_by(edit tx, page, period)
   })
 }
@@ -95,29 +94,27 @@ fn list_open_cards(
   dates: Later<Period>,
   paging: Later<owned.Wanted<1000>>,
 ) -> Page<OpenCard> {
-  options.allow_only(request, ["from", "to", "limit", "after"])
-  (period, wanted) = (dates.read(), paging.read().page())
+  (period, wanted) = options.read_both(request, dates, paging)
   read_in_turn(tx => {
     rows = access.own_cards(unit).where("arrived between {period.from} and {period.to}")
-    page = tx.page<Card>(rows, "arrived, serial", wanted)
+    page = tx.page<Card>(rows, "arrived, serial", wanted.page())
     found = queries.trips_during(edit tx, page.items)
     Page { items: compute.aside(() => open_cards.among(page.items, found)), next: page.next }
   })
 }
 
-data Detail is http.Query { circuits: Size = 20, day_visits: DayVisits = :include }
+data ReportOptions is http.Query { circuits: Size = 20, day_visits: DayVisits = :include }
 
 fn show_report(
   _: SignedIn<Caller>,
   request: http.Request,
   dates: Later<Period>,
-  choices: Later<Detail>,
+  choices: Later<ReportOptions>,
 ) -> Report {
-  options.allow_only(request, ["from", "to", "circuits", "day_visits"])
-  (period, detail) = (dates.read(), choices.read())
+  (period, chosen) = options.read_both(request, dates, choices)
   read_in_turn(tx => {
     islands = queries.islands(edit tx)
     found = queries.trips_in(edit tx, period, islands)
-    compute.aside(() => report.build(found, period, islands, detail.circuits, detail.day_visits))
+    compute.aside(() => report.build(found, period, islands, chosen.circuits, chosen.day_visits))
   })
 }
