@@ -25,6 +25,7 @@ pub spec fn fits(earlier: Card, later: Card) -> Bool {
   fits_without_details(earlier, later) and not details_differ(earlier, later)
 }
 
+// True if the cards at these two positions are each the other's sole fit.
 pub spec fn are_sole_fits(cards: [Card], earlier: Int, later: Int) -> Bool {
   0 <= earlier < cards.size
     and 0 <= later < cards.size
@@ -35,7 +36,8 @@ pub spec fn are_sole_fits(cards: [Card], earlier: Int, later: Int) -> Bool {
     }
 }
 
-// The same, of two cards wherever they are in the list.
+// The same, of two cards wherever they are in the list. `link` works with positions, but a trip has
+// only its cards. `link_by_position` proves that the two agree.
 pub spec fn is_link(cards: [Card], earlier: Card, later: Card) -> Bool {
   cards.has(earlier)
     and cards.has(later)
@@ -116,7 +118,7 @@ spec fn describes(found: Fits, count: Int, is_fit: fn(Int) -> Bool) -> Bool {
 
 // The cards on one side of a crossing. There may be thousands, so they're filed by each set of
 // details that the other side might give. Those with neither detail fit anyone, and aren't filed.
-data Crowd {
+data Manifest {
   everyone: Fits = :nobody,
   blank: Fits = :nobody,
   by_year: Map<Int?, Fits> = Map(),
@@ -131,7 +133,7 @@ fn file<K: Key + Copy + Owned>(edit files: Map<K, Fits>, key: K, at: Size) {
   found = either(found, :only(at))
 }
 
-fn Crowd.add(edit self, side: Side, at: Size) {
+fn Manifest.add(edit self, side: Side, at: Size) {
   claim every wanted: Side {
     @fitting(wanted)
       == either((old self).fitting(wanted), if wanted.allows(side) { :only(at) } else { :nobody })
@@ -148,7 +150,7 @@ fn Crowd.add(edit self, side: Side, at: Size) {
 }
 
 // For each detail that `side` gives, a card has to give the same or leave it blank.
-fn Crowd.fitting(self, side: Side) -> Fits {
+fn Manifest.fitting(self, side: Side) -> Fits {
   (year, passage) = (side.birth_year, side.passage)
   with_details = match (year is not none, passage is not none) {
     (false, false) => return @everyone
@@ -163,35 +165,35 @@ fn Crowd.fitting(self, side: Side) -> Fits {
   either(with_details, @blank)
 }
 
-fn index(sides: [Side]) -> Map<Crossing, Crowd> {
+fn index(sides: [Side]) -> Map<Crossing, Manifest> {
   claim every wanted: Crossing {
     result.has(wanted) == any side in sides { side.crossing == wanted }
   }
 
-  claim every crossing, crowd in result {
+  claim every crossing, manifest in result {
     every wanted: Side {
       describes(
-        crowd.fitting(wanted),
+        manifest.fitting(wanted),
         sides.size,
         at => sides[at].crossing == crossing and wanted.allows(sides[at]),
       )
     }
   }
 
-  var crowds = Map<Crossing, Crowd>()
+  var manifests = Map<Crossing, Manifest>()
   for done, side in sides {
-    crowds.get_or_insert(side.crossing, Crowd {}).add(side, done)
+    manifests.get_or_insert(side.crossing, Manifest {}).add(side, done)
   }
 
-  crowds
+  manifests
 }
 
 // `has_any` is true if some card would fit without details.
 data Candidates { fits: Fits, has_any: Bool }
 
-fn candidates_on(crowds: Map<Crossing, Crowd>, crossing: Crossing, side: Side) -> Candidates {
-  crowd = crowds.get(crossing) else return Candidates { fits: :nobody, has_any: false }
-  Candidates { fits: crowd.fitting(side), has_any: true }
+fn candidates_on(manifests: Map<Crossing, Manifest>, crossing: Crossing, side: Side) -> Candidates {
+  manifest = manifests.get(crossing) else return Candidates { fits: :nobody, has_any: false }
+  Candidates { fits: manifest.fitting(side), has_any: true }
 }
 
 spec fn Side.meets(self, other: Side, shift: Int) -> Bool {
@@ -216,10 +218,11 @@ fn find_fits(sides: [Side], others: [Side], shift: Int) -> List<Candidates> {
     )
   }
 
-  crowds = index(others)
+  manifests = index(others)
   sides.map(side => {
     shifted = Crossing { leg: side.crossing.leg, day: side.crossing.day + shift }
-    (a, b) = (candidates_on(crowds, side.crossing, side), candidates_on(crowds, shifted, side))
+    (a, b) =
+      (candidates_on(manifests, side.crossing, side), candidates_on(manifests, shifted, side))
     Candidates { fits: either(a.fits, b.fits), has_any: a.has_any or b.has_any }
   })
 }
@@ -233,7 +236,7 @@ pub type Link =
 
 pub data Links { previous: List<Link>, next: List<Link> }
 
-fn settle(forward: [Candidates], backward: [Candidates]) -> List<Link> {
+fn links_from(forward: [Candidates], backward: [Candidates]) -> List<Link> {
   forward.map(found => match found.fits {
     :nobody => if found.has_any { Link.mismatch } else { :no_fit }
     :only(other) => if backward[other].fits is :only(_) { :sole(other) } else { :doubtful }
@@ -306,5 +309,5 @@ pub fn link(cards: [Card]) -> Links {
     describes(before[at].fits, cards.size, other => fits(cards[other], cards[at]))
   }
 
-  Links { previous: settle(before, after), next: settle(after, before) }
+  Links { previous: links_from(before, after), next: links_from(after, before) }
 }

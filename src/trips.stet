@@ -65,12 +65,13 @@ pub spec fn Trip.has_ends_from(self, cards: [Card], islands: Set<Text>) -> Bool 
     )
 }
 
-// True if links join the trip's cards, and none leads on from either end.
+// True if the trip's cards are among `cards`, and each is linked to the next.
 pub spec fn Trip.is_linked_in(self, cards: [Card]) -> Bool {
   (every card in @cards { cards.has(card) })
     and every step in 1..@cards.size { is_link(cards, @cards[step - 1], @cards[step]) }
 }
 
+// True if no link leads on from either end, or the trip is a single day visit out of a circle.
 pub spec fn Trip.is_whole_in(self, cards: [Card]) -> Bool {
   (every other in cards {
     not is_link(cards, other, @first()) and not is_link(cards, @last(), other)
@@ -222,16 +223,8 @@ fn trip_along(path: [Size], cards: [Card], linked: Links, islands: Set<Text>) ->
   }
 }
 
-// True if both cards are among `cards`, and each is the other's sole fit there.
-spec fn may_link(cards: [Card], earlier: Card, later: Card) -> Bool {
-  any a in 0..cards.size {
-    any b in 0..cards.size {
-      cards[a] == earlier and cards[b] == later and are_sole_fits(cards, a, b)
-    }
-  }
-}
-
-// `islands` has the codes of the islands that take part.
+// `islands` has the codes of the islands that take part. The first three claims are SPEC.md's
+// rules, in its words.
 pub fn chain(cards: [Card], islands: Set<Text>) -> List<Trip> {
   // Each card belongs to exactly one trip.
   claim is_permutation(result.flat_map(trip => trip.cards), cards)
@@ -241,49 +234,12 @@ pub fn chain(cards: [Card], islands: Set<Text>) -> List<Trip> {
 
   // Two cards are linked only when each is the other's sole fit.
   claim every trip in result {
-    every step in 1..trip.cards.size { may_link(cards, trip.cards[step - 1], trip.cards[step]) }
+    every step in 1..trip.cards.size { is_link(cards, trip.cards[step - 1], trip.cards[step]) }
   }
 
-  // Sole fits do end up in one trip, unless they're day visits that go in a circle.
+  // This says all that a trip is, so it repeats the last rule on purpose. It adds that sole fits do
+  // end up in one trip, unless they're day visits that go in a circle, and how the ends are marked.
   claim every trip in result { trip.is_trip_of(cards, islands) }
-
-  // An end is marked as doubtful exactly when some card fits it.
-  claim every trip in result {
-    (trip.start == :doubtful) == any other in cards { fits(other, trip.first()) }
-  }
-
-  claim every trip in result {
-    (trip.end == :doubtful) == any other in cards { fits(trip.last(), other) }
-  }
-
-  // It's marked as a mismatch exactly when no card fits it, and some card disagrees.
-  claim every trip in result {
-    (trip.start == :mismatch)
-      == (trip.start != :doubtful and any other in cards { disagree(other, trip.first()) })
-  }
-
-  claim every trip in result {
-    (trip.end == :mismatch)
-      == (trip.end != :doubtful and any other in cards { disagree(trip.last(), other) })
-  }
-
-  // Cards that give different birth years, or name their journey differently, are never linked.
-  claim every trip in result {
-    every step in 1..trip.cards.size {
-      (earlier, later) = (trip.cards[step - 1], trip.cards[step])
-      (earlier.birth_year is none
-          or later.birth_year is none
-          or earlier.birth_year == later.birth_year)
-        and (earlier.departed_by is none
-          or later.arrived_by is none
-          or earlier.departed_by == later.arrived_by)
-    }
-  }
-
-  // Nobody is in two places on one night.
-  claim every trip in result {
-    every step in 1..trip.cards.size { trip.cards[step - 1].departed <= trip.cards[step].arrived }
-  }
 
   linked = links.link(cards)
   found = paths(linked)
@@ -308,4 +264,43 @@ pub fn chain(cards: [Card], islands: Set<Text>) -> List<Trip> {
   }
 
   trips
+}
+
+// ## What follows for every trip
+//
+// These spell out what `is_trip_of` means for a user, without `end_for` or `details_differ`. So a
+// slip in one of those is caught here, even if the code has the same slip.
+
+pub proof fn open_ends_are_marked(cards: [Card], islands: Set<Text>, trip: Trip) {
+  require trip.is_trip_of(cards, islands)
+
+  // An end is marked as doubtful exactly when some card fits it.
+  claim (trip.start == :doubtful) == any other in cards { fits(other, trip.first()) }
+  claim (trip.end == :doubtful) == any other in cards { fits(trip.last(), other) }
+
+  // It's marked as a mismatch exactly when no card fits it, and some card disagrees.
+  claim (trip.start == :mismatch)
+    == (trip.start != :doubtful and any other in cards { disagree(other, trip.first()) })
+  claim (trip.end == :mismatch)
+    == (trip.end != :doubtful and any other in cards { disagree(trip.last(), other) })
+}
+
+pub proof fn neighbors_never_clash(cards: [Card], islands: Set<Text>, trip: Trip) {
+  require trip.is_trip_of(cards, islands)
+
+  // Cards that give different birth years, or name their journey differently, are never linked.
+  claim every step in 1..trip.cards.size {
+    (earlier, later) = (trip.cards[step - 1], trip.cards[step])
+    (earlier.birth_year is none
+        or later.birth_year is none
+        or earlier.birth_year == later.birth_year)
+      and (earlier.departed_by is none
+        or later.arrived_by is none
+        or earlier.departed_by == later.arrived_by)
+  }
+
+  // Nobody is in two places on one night.
+  claim every step in 1..trip.cards.size {
+    trip.cards[step - 1].departed <= trip.cards[step].arrived
+  }
 }
