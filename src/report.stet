@@ -16,7 +16,7 @@ pub type DayVisits = include | exclude
 fn DayVisits.counts(self, card: Card) -> Bool { self == :include or not card.is_day_visit() }
 
 fn DayVisits.keeps(self, trip: Trip, period: Period) -> Bool {
-  self == :include or stayovers.remains(trip, period)
+  self == :include or stayovers.has_stayover(trip, period)
 }
 
 spec fn DayVisits.counted(self, cards: [Card]) -> [Card] {
@@ -24,7 +24,7 @@ spec fn DayVisits.counted(self, cards: [Card]) -> [Card] {
 }
 
 spec fn DayVisits.kept(self, found: [Trip], period: Period) -> [Trip] {
-  found.filter(trip => self == :include or stayovers.has_stay(trip, period))
+  found.filter(trip => self == :include or stayovers.is_stayover_trip(trip, period))
 }
 
 pub data Report {
@@ -79,8 +79,8 @@ spec fn Report.has_totals_of(self, cards: [Card]) -> Bool {
 
 spec fn Report.has_visitors_of(self, found: [Trip], period: Period, day_visits: DayVisits) -> Bool {
   match day_visits {
-    :include => @visitors.covers(found)
-    :exclude => stayovers.are_covered(@visitors, found, period)
+    :include => visitors.covers(@visitors, found)
+    :exclude => stayovers.covers(@visitors, found, period)
   }
 }
 
@@ -139,7 +139,7 @@ pub fn build(
 
   claim result.has_totals_of(day_visits.counted(period.own(cards_of(found))))
   claim match day_visits {
-    :include => result.visitors.is_sensible_for(found)
+    :include => visitors.is_sensible(result.visitors, found)
     :exclude => stayovers.is_sensible(result.visitors, found, period)
   }
 
@@ -195,7 +195,7 @@ pub fn build(
   proof filter_same(
     found,
     trip => day_visits.keeps(trip, period),
-    trip => day_visits == :include or stayovers.has_stay(trip, period),
+    trip => day_visits == :include or stayovers.is_stayover_trip(trip, period),
   )
   made
 }

@@ -95,16 +95,14 @@ test "excluding day visits takes off just their cards and arrivals, and moves no
   })
 }
 
-test "without day visits, trips and circuits are the usual ones of the trips that remain" (
-  seed: u64,
-) {
+test "without day visits, trips and circuits are the usual ones of the stayover trips" (seed: u64) {
   for size in 1..=12 {
     cards = with_details(seed, crowd(seed +% u64(size), size))
-    remaining = model.trips_with_ends(cards, islands()).filter(trip => {
+    stayover_trips = model.trips_with_ends(cards, islands()).filter(trip => {
       trip.cards.any(card => 2 <= card.arrived.day <= 4 and card.departed > card.arrived)
     })
 
-    usual = build(remaining, Period { from: day(2), to: day(4) }, islands(), 20)
+    usual = build(stayover_trips, Period { from: day(2), to: day(4) }, islands(), 20)
     made = report_on(cards, 2, 4, :exclude)
     expect made.trips == usual.trips and made.circuits == usual.circuits
     expect made.visitors.high == usual.visitors.high

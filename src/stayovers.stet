@@ -1,7 +1,10 @@
-// How many different people stayed a night or more, of those behind a period's arrivals.
+// How many different people stayed a night or more, of those behind a period's arrivals. A stayover
+// is a card of one night or more that arrived in the period, and a stayover trip has at least one.
 //
-// A trip that's left out adds nobody, but it may be the day visit between two stays of one party.
-// So the trips that remain aren't enough to find the low end, which has to join them through it.
+// Any other trip adds nobody, but it may be the day visit between two stayovers of one party. So a
+// join makes one party fewer only if it leads on to another stayover trip, perhaps several legs
+// away. The legs can't be paired off one at a time, as in visitors.stet, and the low end takes a
+// maximum flow through all of them.
 part proofs/stayovers
 
 import graph
@@ -10,19 +13,19 @@ import ./period { Period }
 import ./trips { Trip }
 import ./visitors { Range, Settling }
 
-pub spec fn has_stay(trip: Trip, period: Period) -> Bool {
+pub spec fn is_stayover_trip(trip: Trip, period: Period) -> Bool {
   trip.cards.any(card => period.has(card) and card.nights() >= 1)
 }
 
 // The people in the parties that arrived somewhere in the period for a night or more.
 spec fn stayovers_in(parties: [List<Trip>], period: Period) -> Int {
   parties.sum(party => {
-    if party.any(trip => has_stay(trip, period)) { party[0].first().party_size } else { 0 }
+    if party.any(trip => is_stayover_trip(trip, period)) { party[0].first().party_size } else { 0 }
   })
 }
 
-// True if the range has that number for each way of joining the trips, even those with no stay.
-pub spec fn are_covered(range: Range, found: [Trip], period: Period) -> Bool {
+// True if the range has that number for each way of joining the trips, even those with no stayover.
+pub spec fn covers(range: Range, found: [Trip], period: Period) -> Bool {
   every way: Settling {
     if way.settles(found) { range.low <= stayovers_in(way.parties, period) <= range.high }
   }
@@ -30,30 +33,31 @@ pub spec fn are_covered(range: Range, found: [Trip], period: Period) -> Bool {
 
 // It's one number if no trip has a doubtful or mismatched end.
 pub spec fn is_sensible(range: Range, found: [Trip], period: Period) -> Bool {
-  range.high == found.sum(trip => if has_stay(trip, period) { trip.first().party_size } else { 0 })
+  range.high
+      == found.sum(trip => if is_stayover_trip(trip, period) { trip.first().party_size } else { 0 })
     and range.low <= range.high
     and (range.low == range.high or any trip in found {
       trip.start is :doubtful | :mismatch or trip.end is :doubtful | :mismatch
     })
 }
 
-pub fn remains(trip: Trip, period: Period) -> Bool {
-  claim result == has_stay(trip, period)
+// The code's own test, which is kept apart from the one that the claims use.
+pub fn has_stayover(trip: Trip, period: Period) -> Bool {
+  claim result == is_stayover_trip(trip, period)
 
   trip.cards.any(card => period.has(card) and not card.is_day_visit())
 }
 
-// `found` has all of the period's trips, whether or not they remain. The high end takes each trip
-// that remains for a different party, and the low end is the fewest people who could have made
-// them.
+// `found` has all of the period's trips. The high end takes each stayover trip for a different
+// party, and the low end is the fewest people who could have made them.
 pub fn count(found: [Trip], period: Period) -> Range {
   claim is_sensible(result, found, period)
-  claim if visitors.are_well_marked(found, period) { are_covered(result, found, period) }
+  claim if visitors.are_well_marked(found, period) { covers(result, found, period) }
 
   crowded = crowded_departures(found, period)
   range = Range {
     low: found.sum(trip => trip.first().party_size * parties_added(trip, period, crowded)),
-    high: found.sum(trip => if remains(trip, period) { trip.first().party_size } else { 0 }),
+    high: found.sum(trip => if has_stayover(trip, period) { trip.first().party_size } else { 0 }),
   }
 
   prove range.low == low_end(found, period, crowded) and range.high == high_end(found, period)
@@ -79,7 +83,7 @@ fn parties_added(trip: Trip, period: Period, crowded: Set<Crossing>) -> Int {
     trip.start.could_join() and departures_for(links.arrival(trip.first())).any(d => crowded.has(d))
 
   added = Int(may_be_last) - Int(may_follow)
-  if remains(trip, period) { added } else { min(added, 0) }
+  if has_stayover(trip, period) { added } else { min(added, 0) }
 }
 
 // The party may have spent one night at sea.
@@ -106,12 +110,12 @@ fn Crossings.node_before(edit self, trip: Trip) -> Int {
 }
 
 // The departures where a party may be left over, when as many trips as possible have been joined.
-// Each unit of flow is a join from one trip that remains to another, through any that are left out.
+// Each unit of flow is a join from one stayover trip to another, through any other trips.
 // These departures are the source's side of a minimum cut, so they make the low end exact.
 fn crowded_departures(found: [Trip], period: Period) -> Set<Crossing> {
   var crossings = Crossings {}, edges = List<(Int, Int)>()
   for trip in found {
-    if remains(trip, period) {
+    if has_stayover(trip, period) {
       if trip.end.could_join() { edges.push((source, crossings.node_after(trip))) }
       if trip.start.could_join() { edges.push((crossings.node_before(trip), sink)) }
     } else if trip.start.could_join() and trip.end.could_join() {

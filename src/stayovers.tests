@@ -41,7 +41,7 @@ test "stays are joined through several day visits, nights at sea and slips of th
   expect stayovers_in(cards, 1, 7) == Range { low: 2, high: 2 }
 }
 
-test "the low end is the fewest people who could have made the trips that remain" (seed: u64) {
+test "the low end is the fewest people who could have made the stayover trips" (seed: u64) {
   for size in 1..=9 {
     blank = crowd(seed +% u64(size), size)
     for cards in [copy blank, with_details(seed, blank)] {
@@ -49,17 +49,17 @@ test "the low end is the fewest people who could have made the trips that remain
         stays =
           cards.filter(card => from <= card.arrived.day <= to and card.departed > card.arrived)
         runs = model.trips(cards)
-        remaining = runs.filter(run => run.any(card => stays.has(card)))
+        stayover_trips = runs.filter(run => run.any(card => stays.has(card)))
         range = stayovers_in(cards, from, to)
         expect range.low == model.fewest_people_on(runs, stays)
-        expect range.high == remaining.sum(run => run[0].party_size)
+        expect range.high == stayover_trips.sum(run => run[0].party_size)
 
-        // It's the usual range of the trips that remain, unless that would miss a way to join them.
+        // It's the usual range of the stayover trips, unless that would miss a way to join them.
         period = Period { from: day(from), to: day(to) }
         usual =
-          visitors.count(trips_of(cards, period).filter(trip => remains(trip, period)), period)
+          visitors.count(trips_of(cards, period).filter(trip => has_stayover(trip, period)), period)
         expect range.high == usual.high and range.low <= usual.low
-        if range.low == model.fewest_people(remaining) { expect range == usual }
+        if range.low == model.fewest_people(stayover_trips) { expect range == usual }
       }
     }
   }

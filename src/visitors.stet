@@ -1,4 +1,8 @@
 // How many different people are behind a period's arrivals.
+//
+// Every trip counts here, so each join makes one party fewer, whatever happens on the other legs.
+// That lets the low end be found a leg at a time, by pairing off sorted days. stayovers.stet can't
+// do that, and its method is too slow to use for both.
 part proofs/pairs, proofs/visitors
 
 import json { Json }
@@ -30,25 +34,25 @@ pub spec fn Settling.people(self) -> Int {
 }
 
 // True if the range has the number of people that each way of settling gives.
-pub spec fn Range.covers(self, found: [Trip]) -> Bool {
+pub spec fn covers(range: Range, found: [Trip]) -> Bool {
   every way: Settling {
-    if way.settles(found) { @low <= way.people() <= @high }
+    if way.settles(found) { range.low <= way.people() <= range.high }
   }
 }
 
 // It counts nobody only if nobody came, and is one number if no end is doubtful or mismatched.
-pub spec fn Range.is_sensible_for(self, found: [Trip]) -> Bool {
-  @high == found.sum(trip => trip.first().party_size)
-    and 0 <= @low <= @high
-    and (@low == 0) == found.is_empty()
-    and (@low == @high or any trip in found { trip.end is :doubtful | :mismatch })
+pub spec fn is_sensible(range: Range, found: [Trip]) -> Bool {
+  range.high == found.sum(trip => trip.first().party_size)
+    and 0 <= range.low <= range.high
+    and (range.low == 0) == found.is_empty()
+    and (range.low == range.high or any trip in found { trip.end is :doubtful | :mismatch })
 }
 
 // Each of `found` has an arrival in `period`. The high end takes every trip for a different party.
 // The low end joins as many trips at their doubtful and mismatched ends as can be joined at once.
 pub fn count(found: [Trip], period: Period) -> Range {
-  claim result.is_sensible_for(found)
-  claim if are_well_marked(found, period) { result.covers(found) }
+  claim is_sensible(result, found)
+  claim if are_well_marked(found, period) { covers(result, found) }
 
   tally = tally_of(found, period)
   range = Range { low: tally.fewest_people(), high: found.sum(trip => trip.first().party_size) }

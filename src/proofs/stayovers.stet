@@ -1,6 +1,6 @@
 // Why the range covers every way of joining the trips. Wherever a party goes on from a trip that
 // may be its last, its next trip takes one away again. So a party's trips add up to at most one,
-// and to nothing if none of them remains.
+// and to nothing if none of them has a stayover.
 part of stayovers
 
 spec fn leaves_crowded(trip: Trip, crowded: Set<Crossing>) -> Bool {
@@ -15,7 +15,7 @@ spec fn comes_from_crowded(trip: Trip, crowded: Set<Crossing>) -> Bool {
 
 spec fn share(trip: Trip, period: Period, crowded: Set<Crossing>) -> Int {
   added = Int(leaves_crowded(trip, crowded)) - Int(comes_from_crowded(trip, crowded))
-  if has_stay(trip, period) { added } else { min(added, 0) }
+  if is_stayover_trip(trip, period) { added } else { min(added, 0) }
 }
 
 spec fn low_end(found: [Trip], period: Period, crowded: Set<Crossing>) -> Int {
@@ -23,7 +23,7 @@ spec fn low_end(found: [Trip], period: Period, crowded: Set<Crossing>) -> Int {
 }
 
 spec fn high_end(found: [Trip], period: Period) -> Int {
-  found.sum(trip => if has_stay(trip, period) { trip.first().party_size } else { 0 })
+  found.sum(trip => if is_stayover_trip(trip, period) { trip.first().party_size } else { 0 })
 }
 
 spec fn is_party(party: [Trip]) -> Bool {
@@ -41,7 +41,7 @@ proof fn party_counts_once(party: [Trip], period: Period, crowded: Set<Crossing>
   require is_party(party)
 
   spec people = party[0].first().party_size
-  spec has_stayed = party.any(trip => has_stay(trip, period))
+  spec has_stayed = party.any(trip => is_stayover_trip(trip, period))
   claim party[party.size - 1].first().party_size == people
   claim low_end(party, period, crowded)
     <= if has_stayed and leaves_crowded(party[party.size - 1], crowded) { people } else { 0 }

@@ -163,7 +163,7 @@ test "a day visit that's left out is still a rival for a link" {
   })
 }
 
-test "a trip remains in the month of its stay, and not in that of its day visit" {
+test "a trip is counted in the month of its stayover, and not in that of its day visit" {
   with_islands(three_islands, [stay("US>AG>MS", -3, 2), stay("AG>MS>US", 2, 2)], _ => {
     reply = office().get(stayovers_in_january)
     expect counts_in(reply) == "0 cards, 0 arrivals, 0 to 0 visitors"
