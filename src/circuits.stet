@@ -48,25 +48,27 @@ pub spec fn are_most_common(shown: [Circuit], found: [Trip], limit: Size) -> Boo
     }
 }
 
-// Returns up to `limit` circuits of the trips that are kept, with the most visitors first. A trip
+// Returns up to `limit` circuits of the counted trips, with the most visitors first. A trip
 // with an open end is left out, since a piece of a long circuit would pass for a short one.
-pub fn most_common(found: [Trip], limit: Size, is_kept: fn(Trip) -> Bool) -> List<Circuit> {
-  claim are_most_common(result, found.filter(is_kept), limit)
+//
+// It takes `is_counted` because a list of just those trips would be a second copy of their cards.
+pub fn most_common(found: [Trip], limit: Size, is_counted: fn(Trip) -> Bool) -> List<Circuit> {
+  claim are_most_common(result, found.filter(is_counted), limit)
 
   var by_route = Map<List<Text>, Circuit>()
   for done, trip in found {
     invariant every route, circuit in by_route {
-      circuit.islands == route and is_circuit_of(found[..done].filter(is_kept), circuit)
+      circuit.islands == route and is_circuit_of(found[..done].filter(is_counted), circuit)
     }
 
     invariant every route: List<Text> {
       by_route.has(route)
-        or every earlier in found[..done].filter(is_kept) { not follows(earlier, route) }
+        or every earlier in found[..done].filter(is_counted) { not follows(earlier, route) }
     }
 
-    prove found[..done + 1].filter(is_kept)
-      == found[..done].filter(is_kept) + if is_kept(trip) { [trip] } else { [] }
-    if not trip.is_complete() or trip.cards.size < 2 or not is_kept(trip) { continue }
+    prove found[..done + 1].filter(is_counted)
+      == found[..done].filter(is_counted) + if is_counted(trip) { [trip] } else { [] }
+    if not trip.is_complete() or trip.cards.size < 2 or not is_counted(trip) { continue }
     islands: List<Text> = trip.cards.map(card => card.island)
     edit circuit = by_route.get_or_insert(islands, Circuit { islands })
     circuit.trips += 1

@@ -14,7 +14,8 @@ import ./open_cards { OpenCard }
 import ./options
 import ./period { Period }
 import ./queries
-import ./report { DayVisits, Report }
+import ./report { Report }
+import ./scope { DayVisits, Scope }
 import ./trips { End }
 import ./turns { read_in_turn }
 
@@ -112,9 +113,10 @@ fn show_report(
   choices: Later<ReportOptions>,
 ) -> Report {
   (period, chosen) = options.read_both(request, dates, choices)
+  scope = Scope { period, day_visits: chosen.day_visits }
   read_in_turn(tx => {
     islands = queries.islands(edit tx)
     found = queries.trips_in(edit tx, period, islands)
-    compute.aside(() => report.build(found, period, islands, chosen.circuits, chosen.day_visits))
+    compute.aside(() => report.build(found, scope, islands, chosen.circuits))
   })
 }

@@ -9,7 +9,7 @@ fn report_on(
 ) -> Report {
   period = Period { from: day(from), to: day(to) }
   found = trips.chain(cards, islands()).filter(trip => trip.cards.any(card => period.has(card)))
-  build(found, period, islands(), 20, day_visits)
+  build(found, Scope { period, day_visits }, islands(), 20)
 }
 
 test "a period with no cards has zeros for every island" {
@@ -102,7 +102,8 @@ test "without day visits, trips and circuits are the usual ones of the stayover 
       trip.cards.any(card => 2 <= card.arrived.day <= 4 and card.departed > card.arrived)
     })
 
-    usual = build(stayover_trips, Period { from: day(2), to: day(4) }, islands(), 20)
+    usual =
+      build(stayover_trips, Scope { period: Period { from: day(2), to: day(4) } }, islands(), 20)
     made = report_on(cards, 2, 4, :exclude)
     expect made.trips == usual.trips and made.circuits == usual.circuits
     expect made.visitors.high == usual.visitors.high

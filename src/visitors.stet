@@ -1,8 +1,9 @@
 // How many different people are behind a period's arrivals.
 //
 // Every trip counts here, so each join makes one party fewer, whatever happens on the other legs.
-// That lets the low end be found a leg at a time, by pairing off sorted days. stayovers.stet can't
-// do that, and its method is too slow to use for both.
+// That lets the low end be found a leg at a time, by pairing off sorted days. stayovers.stet needs
+// a maximum flow instead. That isn't used here because it's slower, and could count nobody for day
+// visits that go in a circle.
 part proofs/pairs, proofs/visitors
 
 import json { Json }

@@ -7,6 +7,7 @@ import ../model
 import ../period { Period }
 import ../report
 import ../samples { born, crowd, day, in_cohort, stay, with_details }
+import ../scope { Scope }
 import ../trips { Trip }
 import ./calls { ListedTrip, items_on, office, open_cards_of }
 import ./setup { Units, with_islands }
@@ -24,10 +25,10 @@ fn expect_trips_of(all_trips: [Trip], units: Units, from: Int, to: Int) {
   expect listed.size == expected.size
 
   period = Period { from: day(from), to: day(to) }
-  made = report.build(expected, period, samples.islands(), 20)
+  made = report.build(expected, Scope { period }, samples.islands(), 20)
   expect office().get("/report?{dates}").body == json.encode(made)
 
-  stayovers = report.build(expected, period, samples.islands(), 20, :exclude)
+  stayovers = report.build(expected, Scope { period, day_visits: :exclude }, samples.islands(), 20)
   expect office().get("/report?{dates}&day_visits=exclude").body == json.encode(stayovers)
 
   for code in samples.islands() {
