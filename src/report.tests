@@ -1,5 +1,5 @@
 import ./model
-import ./samples { born, crowd, day, islands, stay, with_details }
+import ./samples { born, crowd, day, islands, period_and_trips, stay, with_details }
 
 fn report_on(
   cards: [Card],
@@ -7,8 +7,7 @@ fn report_on(
   to: Int = 100,
   day_visits: DayVisits = :include,
 ) -> Report {
-  period = Period { from: day(from), to: day(to) }
-  found = trips.chain(cards, islands()).filter(trip => trip.cards.any(card => period.has(card)))
+  (period, found) = period_and_trips(cards, from, to)
   build(found, Scope { period, day_visits }, islands(), 20)
 }
 

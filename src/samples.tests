@@ -1,7 +1,9 @@
-// Cards for tests.
+// Cards for tests, and the trips that they make.
 import random
 import time { Date }
 import ./card { BirthYear, Card, Day, Passage }
+import ./period { Period }
+import ./trips { Trip }
 
 // Day 1 is the first of January 2027.
 pub fn day(number: Int) -> Day {
@@ -79,4 +81,43 @@ pub fn tour(stops: Str, start: Int, party_size: Int, nights: Int = 2) -> List<Ca
   })
 
   in_cohort(stays, "US", party_size)
+}
+
+// The cards of each of up to `max_parties`, who come from the US by day `last_start` and make one
+// to five stays. Most of the cards have their party's birth year.
+pub fn travelers(
+  seed: u64,
+  max_parties: Int,
+  last_start: Int,
+  max_nights: Int,
+) -> List<List<Card>> {
+  var rng = random.new(seed)
+  ports = ["AG", "BB", "KN", "MS"]
+  party_count = rng.below(max_parties + 1)
+  List.filled_by(party_count, _ => {
+    var cards = List<Card>(), previous = "US", island = rng.below(4)
+    var arrived = 1 + rng.below(last_start)
+    (party_size, birth_year) = (1 + rng.below(2), 1960 + rng.below(3))
+    for stops_left in reverse 0..1 + rng.below(5) {
+      (next, departed) = ((island + 1 + rng.below(3)) % 4, arrived + rng.below(max_nights + 1))
+      route = "{previous}>{ports[island]}>{if stops_left == 0 { "US" } else { ports[next] }}"
+      card = Card { ..stay(route, arrived, departed), party_size }
+      cards.push(if rng.below(4) == 0 { card } else { born(birth_year, card) })
+      previous = ports[island]
+      island = next
+      arrived = departed + rng.below(2)
+    }
+
+    cards
+  })
+}
+
+pub fn without_years(cards: [Card]) -> List<Card> {
+  cards.map(card => Card { ..card, birth_year: none })
+}
+
+// The period of these days, and the trips of `cards` that have an arrival in it.
+pub fn period_and_trips(cards: [Card], from: Int, to: Int) -> (Period, List<Trip>) {
+  period = Period { from: day(from), to: day(to) }
+  (period, period.trips_among(cards, islands()))
 }

@@ -1,13 +1,12 @@
-import random
 import ./card { Card }
 import ./model
-import ./samples { born, crowd, day, islands, stay, with_details }
-
-fn trips_of(cards: [Card], period: Period) -> List<Trip> { period.trips_among(cards, islands()) }
+import ./samples {
+  born, crowd, day, period_and_trips, stay, travelers, with_details, without_years,
+}
 
 fn stayovers_in(cards: [Card], from: Int = 1, to: Int = 100) -> Range {
-  period = Period { from: day(from), to: day(to) }
-  count(trips_of(cards, period), period)
+  (period, found) = period_and_trips(cards, from, to)
+  count(found, period)
 }
 
 test "a party counts in a period only if it arrived there for a night or more" {
@@ -55,9 +54,8 @@ test "the low end is the fewest people who could have made the stayover trips" (
         expect range.high == stayover_trips.sum(run => run[0].party_size)
 
         // It's the usual range of the stayover trips, unless that would miss a way to join them.
-        period = Period { from: day(from), to: day(to) }
-        usual =
-          visitors.count(trips_of(cards, period).filter(trip => has_stayover(trip, period)), period)
+        (period, found) = period_and_trips(cards, from, to)
+        usual = visitors.count(found.filter(trip => has_stayover(trip, period)), period)
         expect range.high == usual.high and range.low <= usual.low
         if range.low == model.fewest_people(stayover_trips) { expect range == usual }
       }
@@ -66,24 +64,12 @@ test "the low end is the fewest people who could have made the stayover trips" (
 }
 
 test "the range has the true number of stayover visitors" (seed: u64) {
-  var rng = random.new(seed), cards = List<Card>(), people = 0
-  ports = ["AG", "BB", "KN", "MS"]
-  for _ in 0..rng.below(200) {
-    var previous = "US", island = rng.below(4), arrived = 1 + rng.below(10), is_counted = false
-    party_size = 1 + rng.below(2)
-    for stops_left in reverse 0..1 + rng.below(5) {
-      (next, departed) = ((island + 1 + rng.below(3)) % 4, arrived + rng.below(2))
-      route = "{previous}>{ports[island]}>{if stops_left == 0 { "US" } else { ports[next] }}"
-      cards.push(Card { ..stay(route, arrived, departed), party_size })
-      if 3 <= arrived <= 12 and departed > arrived { is_counted = true }
-      previous = ports[island]
-      island = next
-      arrived = departed + rng.below(2)
-    }
-
-    if is_counted { people += party_size }
-  }
-
-  range = stayovers_in(cards, 3, 12)
+  parties = travelers(seed, max_parties: 200, last_start: 10, max_nights: 1)
+  people = parties
+    .filter(
+      party => party.any(card => day(3) <= card.arrived <= day(12) and card.departed > card.arrived)
+    )
+    .sum(party => party[0].party_size)
+  range = stayovers_in(without_years(parties.flat_map(party => party)), 3, 12)
   expect range.low <= people <= range.high
 }

@@ -1,11 +1,11 @@
-import random
 import ./card { Card }
 import ./model
-import ./samples { born, crowd, day, islands, stay, with_details }
+import ./samples {
+  born, crowd, day, period_and_trips, stay, travelers, with_details, without_years,
+}
 
 fn visitors_in(cards: [Card], from: Int = 1, to: Int = 100) -> Range {
-  period = Period { from: day(from), to: day(to) }
-  found = trips.chain(cards, islands()).filter(trip => trip.cards.any(card => period.has(card)))
+  (period, found) = period_and_trips(cards, from, to)
   count(found, period)
 }
 
@@ -80,27 +80,12 @@ test "with details, the low end is the fewest people who could have made the tri
 }
 
 test "the range has the true number of travelers" (seed: u64) {
-  var rng = random.new(seed), cards = List<Card>(), detailed = List<Card>(), people = 0
-  ports = ["AG", "BB", "KN", "MS"]
-  for _ in 0..rng.below(60) {
-    var previous = "US", island = rng.below(4), arrived = 1 + rng.below(20), is_counted = false
-    (party_size, birth_year) = (1 + rng.below(2), 1960 + rng.below(3))
-    for stops_left in reverse 0..1 + rng.below(5) {
-      (next, departed) = ((island + 1 + rng.below(3)) % 4, arrived + rng.below(4))
-      route = "{previous}>{ports[island]}>{if stops_left == 0 { "US" } else { ports[next] }}"
-      card = Card { ..stay(route, arrived, departed), party_size }
-      detailed.push(if rng.below(4) == 0 { card } else { born(birth_year, card) })
-      cards.push(card)
-      if 5 <= arrived <= 15 { is_counted = true }
-      previous = ports[island]
-      island = next
-      arrived = departed + rng.below(2)
-    }
-
-    if is_counted { people += party_size }
-  }
-
-  for range in [visitors_in(cards, 5, 15), visitors_in(detailed, 5, 15)] {
+  parties = travelers(seed, max_parties: 60, last_start: 20, max_nights: 3)
+  people = parties
+    .filter(party => party.any(card => day(5) <= card.arrived <= day(15)))
+    .sum(party => party[0].party_size)
+  cards = parties.flat_map(party => party)
+  for range in [visitors_in(cards, 5, 15), visitors_in(without_years(cards), 5, 15)] {
     expect range.low <= people <= range.high
   }
 }
