@@ -44,29 +44,42 @@ def timed(label, action):
     return result
 
 
+def tour(rng, home, party_size, islands, arrived, draw_nights):
+    """Yields each island of one party's trip from home and back, with its card there, less the serial.
+    draw_nights is given the ports on each side of a stay."""
+    ports = [home] + islands + [home]
+    for previous, island, following in zip(ports, ports[1:], ports[2:]):
+        departed = arrived + datetime.timedelta(draw_nights(previous, following))
+        yield island, {
+            "arrived": str(arrived), "departed": str(departed), "party_size": party_size,
+            "home_country": home, "previous_port": previous, "next_port": following,
+        }
+        arrived = departed + datetime.timedelta(rng.randrange(2))
+
+
+def nights_on(card):
+    return (datetime.date.fromisoformat(card["departed"]) - datetime.date.fromisoformat(card["arrived"])).days
+
+
 def travel():
     """Returns each island's cards, the people who traveled, those of them who stayed a night or more,
     and the nights that they spent."""
+    def draw_nights(*_ports):
+        return 366 if rng.randrange(2000) == 0 else rng.randrange(10)
+
     rng = random.Random(1)
     cards = collections.defaultdict(list)
     count = people = stayovers = nights = 0
     while count < CARDS:
         home, party_size = rng.choice(HOMES), rng.choice([1, 1, 2, 2, 2, 2, 3, 4, 5, 8])
-        ports = [home] + rng.sample(ISLANDS, rng.choice([1, 1, 1, 2, 2, 3, 4])) + [home]
+        islands = rng.sample(ISLANDS, rng.choice([1, 1, 1, 2, 2, 3, 4]))
         arrived = datetime.date(2026, 1, 1) + datetime.timedelta(rng.randrange(365))
         people += party_size
         nights_before = nights
-        for previous, island, following in zip(ports, ports[1:], ports[2:]):
-            stay = 366 if rng.randrange(2000) == 0 else rng.randrange(10)
-            departed = arrived + datetime.timedelta(stay)
-            cards[island].append({
-                "serial": f"{count:064}", "arrived": str(arrived), "departed": str(departed),
-                "party_size": party_size, "home_country": home,
-                "previous_port": previous, "next_port": following,
-            })
-            arrived = departed + datetime.timedelta(rng.randrange(2))
+        for island, card in tour(rng, home, party_size, islands, arrived, draw_nights):
+            cards[island].append(card | {"serial": f"{count:064}"})
             count += 1
-            nights += party_size * stay
+            nights += party_size * nights_on(card)
         if nights > nights_before:
             stayovers += party_size
     return cards, people, stayovers, nights
@@ -105,20 +118,18 @@ def check_stayovers(token, cards, people, usual):
 def check_day_trips(tokens):
     """Sends as many cards again, of couples who all look alike and make up to four day visits
     between two stays. Few of their links are certain, so the low end has to find its way through."""
+    def draw_nights(*ports):
+        return rng.randint(1, 7) if "US" in ports else 0
+
     rng = random.Random(2)
     cards = collections.defaultdict(list)
     count = couples = 0
     while count < CARDS:
-        ports = ["US"] + rng.sample(ISLANDS, rng.randint(3, 6)) + ["US"]
+        islands = rng.sample(ISLANDS, rng.randint(3, 6))
         arrived = datetime.date(2033, 1, 1) + datetime.timedelta(rng.randrange(330))
         couples += 1
-        for previous, island, following in zip(ports, ports[1:], ports[2:]):
-            departed = arrived + datetime.timedelta(rng.randint(1, 7) if "US" in (previous, following) else 0)
-            cards[island].append({
-                "serial": f"day-trip-{count}", "arrived": str(arrived), "departed": str(departed),
-                "party_size": 2, "home_country": "US", "previous_port": previous, "next_port": following,
-            })
-            arrived = departed + datetime.timedelta(rng.randrange(2))
+        for island, card in tour(rng, "US", 2, islands, arrived, draw_nights):
+            cards[island].append(card | {"serial": f"day-trip-{count}"})
             count += 1
 
     send_all(cards, tokens)
@@ -129,22 +140,32 @@ def check_day_trips(tokens):
     assert report["visitors"]["low"] == 2 * couples < report["visitors"]["high"] <= 4 * couples
 
 
-def check_largest_batch(token, card):
-    batch = [card | {"serial": f"{number:x>64}"} for number in range(BATCH + 1)]
-    assert refusal_of("/cards", token, {"cards": batch})[0] == 400
-    assert timed("largest batch", lambda: call("/cards", token, {"cards": batch[:BATCH]}))["added"] == BATCH
+def check_largest_batch(token, batch):
+    one_more = batch[0] | {"serial": "one-more"}
+    assert refusal_of("/cards", token, {"cards": batch + [one_more]})[0] == 400
+    assert timed("largest batch", lambda: call("/cards", token, {"cards": batch}))["added"] == BATCH
 
-    # A listing goes on through that batch's repeat, but not through the withdrawal of its last card.
+
+def withdraw(token, card):
+    call(f"/cards/{card['serial']}", token, method="DELETE")
+
+
+def check_withdrawal(token, batch):
+    """A saved batch is refused once its last card has been withdrawn."""
+    withdraw(token, batch[-1])
+    status, error = refusal_of("/cards", token, {"cards": batch})
+    assert (status, error["code"], error["field"]) == (409, "serial_withdrawn", f"cards[{len(batch) - 1}].serial")
+
+
+def check_listing(token, batch, card):
+    """A listing goes on through the repeat of a saved batch, but not through the withdrawal of a card."""
     listing = f"/trips?{ALL_TIME}&limit=1"
     second_page = f"{listing}&after={call(listing, ADMIN_TOKEN)['next']}"
-    assert call("/cards", token, {"cards": batch[:BATCH]})["added"] == 0
+    assert call("/cards", token, {"cards": batch})["added"] == 0
     timed("a page of all the trips", lambda: call(second_page, ADMIN_TOKEN))
-    call(f"/cards/{batch[BATCH - 1]['serial']}", token, method="DELETE")
+    withdraw(token, card)
     status, error = refusal_of(second_page, ADMIN_TOKEN)
     assert (status, error["code"]) == (409, "list_changed")
-
-    status, error = refusal_of("/cards", token, {"cards": batch[:BATCH]})
-    assert (status, error["code"], error["field"]) == (409, "serial_withdrawn", f"cards[{BATCH - 1}].serial")
 
 
 def check_long_pause(token):
@@ -243,7 +264,10 @@ def main():
     assert sum(trip["cards"][0]["party_size"] for trip in trips) == report["visitors"]["high"]
 
     details = {"birth_year": 1960, "arrived_by": "a-" * 16, "departed_by": "1 " * 16}
-    check_largest_batch(tokens["BB"], cards["BB"][0] | details)
+    largest = [cards["BB"][0] | details | {"serial": f"{number:x>64}"} for number in range(BATCH)]
+    check_largest_batch(tokens["BB"], largest)
+    check_listing(tokens["BB"], largest, cards["BB"][0])
+    check_withdrawal(tokens["BB"], largest)
     check_long_pause(tokens["BB"])
     check_busy_crossing(tokens)
     check_day_trips(tokens)
