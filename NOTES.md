@@ -30,8 +30,6 @@ These are the ones that neither SPEC.md nor README.md gives.
 ### Islands and ports
 - A port is an island or a country, and not one airport or harbor. Only a code's form is checked, and
   not that ISO 3166 lists it.
-- The region is the registered islands. Any other port is outside it, and so is a port in the party's
-  home country, unless a card there fits or disagrees.
 - `KN-N` isn't in the region if only `KN` is registered, nor the other way round. A card that names it
   ends its trip as `outside`, so the party is counted again on its next island.
 - An island can't be renamed or removed. Its name is 1 to 100 characters, and isn't trimmed. It can't be
@@ -61,8 +59,10 @@ These are the ones that neither SPEC.md nor README.md gives.
 - A card that agrees doesn't beat a blank one.
 
 ### Trips
-- A night at sea is on no card, so it isn't counted.
-- An end is a `mismatch` even if the card that disagrees is linked to another.
+- A listed trip's `nights` aren't multiplied by the party's size. A night at sea is on no card, so it
+  isn't counted anywhere.
+- An end is `doubtful` or a `mismatch` even if its port is in the party's home country. It's a `mismatch`
+  even if the card that disagrees is linked to another.
 - If day visits on one date fit in a circle, their links are all left open. In the usual report, those
   that could be joined in a circle add nobody to the low end, unless they're all that the period has
   for their home country and party size.
@@ -70,16 +70,11 @@ These are the ones that neither SPEC.md nor README.md gives.
   One that goes on shows the stays outside its period, and the trips' ends, as they are at each page.
 
 ### The report
-- A period includes both of its dates. A card counts in the period of its arrival, with all of its
-  nights. So months add up for arrivals and nights, but not for visitors.
-- A trip's `nights` are the party's. The report's nights are multiplied by the party's size.
 - Every island is listed, even with no cards. Small counts are shown, and nothing scales a sample up.
-- The range's low end is the fewest people who could have made the trips that are counted. It keeps the
-  links that were made, and joins trips at their doubtful and mismatched ends, ignoring details. It's
-  the likelier figure when few cards are missing. A trip that `day_visits=exclude` leaves out may still
-  join two others, for one party only. So two couples who stay on AG, visit MS on the same day and go
-  back to AG show there as 4 to 8 visitors, and not as 8.
-- A circuit is a complete trip of two or more stays, in their order. It shows all of the trip's nights,
-  even those outside the period. Circuits with as many visitors are in order of their islands' codes.
-- A gateway is the island where a trip enters the region. The island that it leaves from, and those
-  that it passes through, get no credit.
+- The range's low end is the likelier figure when few cards are missing. With `day_visits=exclude`, a
+  trip that's left out may join two stayover trips for one party only. So two couples who stay on AG,
+  visit MS on the same day and go back to AG show as 4 to 8 visitors, and not as 8.
+- A circuit shows its trips' nights even if they're outside the period. Circuits with as many visitors
+  are in order of their islands' codes.
+- The island that a trip leaves the region from, and those that it passes through, get no credit as its
+  gateway.

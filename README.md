@@ -1,42 +1,41 @@
 # Island Hopping Trips
 
-An HTTP service on Postgres that chains anonymous survey cards into whole Caribbean trips, to tell
-the number of visitors from the number of arrivals.
+A traveler who visits four Caribbean islands appears in four sets of tourism figures. This service
+chains the islands' anonymous survey cards into whole trips, so that the region can tell the number of
+visitors from the number of arrivals. It also reports the common circuits, and how many nights elsewhere
+depend on each island as a gateway. It's an HTTP service that keeps its data in Postgres.
 
-A card is one party's stay on one island. Two cards **fit** if each names the other's island as its
-next or previous port, they have the same party size and home country, and the second arrives on the
-day the first leaves or the day after. They're **linked** only if each is the other's sole fit. Any
-other fit is left open, and makes the visitor count a range.
+It has two kinds of user:
 
-On a busy crossing many parties look alike, so a card may also give **details**: the `birth_year` of
-its oldest member, and the flight or sailing that it `arrived_by` and `departed_by`. Two cards that
-would fit **disagree** if they give different years, or name their journey differently, and then they
-don't fit. A blank rules nothing out. A detail may be a slip of the pen, so the range still allows that
-such cards are one party's. NOTES.md has the finer rules.
+- **The office** is the regional office that runs the service. It registers the islands and hands out
+  their tokens, and only it can see whole trips.
+- **A unit** is one island's statistics unit. It sends and corrects that island's cards. A **card**
+  records one party's stay on the island: the dates, the party's size and home country, and the ports
+  that it came from and went on to.
 
-`UK` as a home country or a port means `GB`, and is saved and shown as `GB`. No island can be registered
-as `UK`.
+The office and every unit can read the report.
 
 ## Running it
 
-Build it with `stet build`, and start it on Postgres 14 or later. It makes its own tables.
+You need `stet`, Postgres 14 or later, `curl` and `openssl`. Run these commands in one shell, from the
+top of this project. The first ones build the server, make up the office's token, and start the server
+on a development database. The last waits until it answers `ok`.
 
+    stet build
     export ADMIN_TOKEN=$(openssl rand -hex 16)
-    DATABASE_URL=postgres://user:password@localhost/trips tmp/main &
+    kit/bin/with-database tmp/main > server.log 2>&1 &
+    curl -s --retry 30 --retry-delay 1 --retry-connrefused -w '\n' 127.0.0.1:8080/healthz
 
-To try it on a development database, use `kit/bin/with-database tmp/main &` as the second line.
-`HOST` and `PORT` default to 127.0.0.1 and 8080, and `HOSTS` lists the names that it answers to.
-Stop older copies when you upgrade, since they don't keep withdrawn serials used.
+The office registers Antigua and Montserrat, and gets a token for each of their units:
 
-The regional office holds `ADMIN_TOKEN`. It registers the islands, and gives each unit a token:
-
-    call() { curl -s "127.0.0.1:8080$2" -H "Authorization: Bearer $1" ${3:+--json "$3"}; }
+    call() { curl -s -w '\n' "127.0.0.1:8080$2" -H "Authorization: Bearer $1" ${3:+--json "$3"}; }
     call $ADMIN_TOKEN /islands '{"code": "AG", "name": "Antigua"}'
     call $ADMIN_TOKEN /islands '{"code": "MS", "name": "Montserrat"}'
     AG=$(call $ADMIN_TOKEN /islands/AG/token '{}' | cut -d'"' -f4)
     MS=$(call $ADMIN_TOKEN /islands/MS/token '{}' | cut -d'"' -f4)
 
-Each unit sends its cards, and any of them can read the report:
+A couple from the US spends two nights on Antigua, and then five on Montserrat. Each unit sends its card,
+and Montserrat's asks for January's report:
 
     call $AG /cards '{"cards": [{"serial": "1", "arrived": "2027-01-01", "departed": "2027-01-03",
       "party_size": 2, "home_country": "US", "previous_port": "US", "next_port": "MS"}]}'
@@ -57,31 +56,101 @@ That's four arrivals but two visitors, whose ten nights on Montserrat depend on 
                   {"island": "MS", "nights_elsewhere": 0, "unresolved_nights_elsewhere": 0,
                    "destinations": []}]}
 
-Add `&day_visits=exclude` to count stayover visitors only. A **day visit** is a card with no nights. It's
-chained as usual, but isn't counted in `cards` or `arrivals`. `visitors`, `trips` and `circuits` are then
-those of the trips that **remain**, which have a card of one night or more that arrived in the period.
-These are kept whole, day visits and all. Nights and gateways don't change, and the reply says
-`"day_visits": "exclude"`. A trip that's left out adds nobody, but the range's low end allows that it
-may be the day visit between two stays of one party.
+Stop the server with `kill $!`. To run it on your own database, set `DATABASE_URL` and start `tmp/main`
+by itself. It makes or upgrades its own tables. Several copies can share a database, but stop the older
+ones when you upgrade.
+
+| Setting | What it is |
+|-|-|
+| `ADMIN_TOKEN` | The office's token. The server won't start without one of at least 16 bytes. |
+| `DATABASE_URL` | The database, as in `postgres://user:password@localhost/trips`. |
+| `HOST`, `PORT` | Where the server listens. They default to 127.0.0.1 and 8080. |
+| `HOSTS` | The names that the server answers to. |
+
+## How cards become trips
+
+Two cards **fit** if each names the other's island as its next or previous port, they have the same
+party size and home country, and the second arrives on the day the first leaves or the day after. They're
+**linked** only if each is the other's sole fit. Any other fit is left open. A **trip** is a run of
+linked cards, or a single card that has no links.
+
+On a busy crossing many parties look alike, so a card may also give **details**: the `birth_year` of
+its oldest member, and the flight or sailing that it `arrived_by` and `departed_by`. Two cards that
+would fit **disagree** if they give different years, or name the journey between them differently, and
+then they don't fit. A blank rules nothing out.
+
+Each end of a trip is marked in one of four ways:
+
+| End | What it means |
+|-|-|
+| `doubtful` | Some card fits there, but the link was left open. |
+| `mismatch` | No card fits there, but some card disagrees. |
+| `missing` | The port is a registered island, but none of its cards fits or disagrees. |
+| `outside` | The port isn't a registered island, or it's in the party's home country. |
+
+Ports and home countries are codes such as `BB` or `US`, and a port may be a part of a country, such as
+`BQ-SA`. On a card, `UK` means `GB`, and is saved and shown as `GB`. No island can be registered as `UK`.
+
+## Reading the report
+
+A report is about the cards that arrived in its period, which includes both of its dates. A card counts
+there with all of its nights. So months add up for arrivals and nights, but not for visitors.
+
+- `arrivals` counts each person once for each stay, as the islands' own figures do. `visitor_nights`
+  counts each person's nights. `islands` gives both for each island.
+- `visitors` counts each person once, and is a range. Its high end takes each trip for a different
+  party. Its low end joins as many trips as it can at their doubtful and mismatched ends, since a detail
+  may be a slip of the pen.
+- `trips` counts the trips by their ends. A **complete** trip starts and ends `outside`.
+- `circuits` are the routes of the complete trips that have two or more stays, with the most visitors
+  first.
+- `gateways` gives each island the nights spent on other islands by the trips that entered the region
+  there. A trip that doesn't start `outside` has no certain gateway, so its nights are shown as
+  unresolved, under the island that it came from.
+
+Add `&day_visits=exclude` to count only the visitors who stayed overnight. A **day visit** is a card with
+no nights. It's chained as usual, but it's then left out of `cards` and `arrivals`. `visitors`, `trips`
+and `circuits` are those of the **stayover trips**, which have a card of one night or more that arrived in
+the period. Such a trip stays whole, so its circuit shows its day visits. Any other trip adds nobody, but
+the range's low end allows that it may be the day visit between two stays of one party. Nights and
+gateways don't change, and the reply says `"day_visits": "exclude"`.
 
 ## Routes
 
+A caller sends its token as `Authorization: Bearer TOKEN`.
+
 | Route | Who | What it does |
 |-|-|-|
-| `POST /islands` | Office | Registers an island under a code such as `BB` or `BQ-SA`. Cards name ports by these codes |
-| `POST /islands/:code/token` | Office | Makes the unit's token, and ends its last one |
-| `GET /islands` | Both | Lists the islands |
-| `POST /cards` | Unit | Saves up to 10,000 cards, all or none. `serial` is the unit's own number for a card. The details are optional, and a flight such as `li-521` is saved as `LI521`. A repeat is counted once, and a different card under a used serial gets 409 `serial_taken`. Any card under a withdrawn serial gets 409 `serial_withdrawn` |
-| `GET /cards`, `GET /cards/:serial` | Unit | Reads its own cards |
-| `PUT /cards/:serial` | Unit | Corrects a card, or brings back one that was withdrawn. The body is the card without its `serial`, and a detail that it leaves out becomes blank |
-| `DELETE /cards/:serial` | Unit | Withdraws a card. Its serial stays used on that island, so sending a file again can't undo this |
-| `GET /open-cards?from=&to=` | Unit | Lists its own cards to check, of those that arrived in the period. An item has the `card`, and what's `before` and `after` it: `linked`, or else what its trip shows at that end. It's listed if either is `doubtful`, `mismatch` or `missing` |
-| `GET /trips?from=&to=` | Office | Lists the whole trips that have an arrival in the period. A trip's `start` and `end` are each `outside`, `doubtful` (some card fits), `mismatch` (none fits, but some card disagrees) or `missing` (the island named has no card that fits or disagrees) |
-| `GET /report?from=&to=` | Both | Visitors, circuits and gateways. `circuits=` sets how many are shown, 20 by default. `day_visits=` is `include`, the default, or `exclude` |
-| `GET /healthz` | Anyone | Says whether the server is up |
+| `POST /islands` | Office | Registers an island under its `code` and `name`. |
+| `POST /islands/:code/token` | Office | Makes the unit's token, and ends its last one. |
+| `GET /islands` | Both | Lists the islands. |
+| `POST /cards` | Unit | Saves a batch of up to 10,000 cards, all or none. |
+| `GET /cards`, `GET /cards/:serial` | Unit | Reads its own cards. |
+| `PUT /cards/:serial` | Unit | Corrects a card, or brings back one that was withdrawn. |
+| `DELETE /cards/:serial` | Unit | Withdraws a card. |
+| `GET /open-cards?from=&to=` | Unit | Lists its own cards to check, of those that arrived in the period. |
+| `GET /trips?from=&to=` | Office | Lists the whole trips that have an arrival in the period. |
+| `GET /report?from=&to=` | Both | Gives the report. `circuits=` sets how many circuits it shows, which is 20 by default. `day_visits=` is `include`, the default, or `exclude`. |
+| `GET /healthz` | Anyone | Says whether the server is up. |
 
 `GET /report`, `/trips`, `/open-cards` and `/cards` refuse a name in the query that they don't take, with
 400 and that name as the `field`. The other routes ignore one.
+
+## Sending and checking cards
+
+A card's `serial` is the unit's own number for it. It's safe to send a batch again, because a repeat is
+counted once. A different card under a used serial gets 409 `serial_taken`. The details are optional, and
+a flight such as `li-521` is saved as `LI521`.
+
+To correct a card, `PUT` all of it but its `serial`. A detail that's left out becomes blank. A withdrawn
+card's serial stays used on that island, so sending an old file again can't bring the card back. Such a
+batch gets 409 `serial_withdrawn`.
+
+A card is **open** if it starts or ends a trip as `doubtful`, `mismatch` or `missing`. `GET /open-cards`
+lists these in order of arrival, and then of serial. Each item has the `card`, and what's `before` and
+`after` it, which is `linked` or else the mark on that end of its trip.
+
+## Paging through a list
 
 A list takes `limit`, and `after` with the last page's `next`. It ends when there's no `next`, and a
 page of trips or open cards may be short or empty before then.
@@ -91,18 +160,26 @@ a day of the period is added, corrected or withdrawn after that, the next page g
 and the office has to start again. A repeat, a correction that changes nothing and a refused write don't
 stop it. The other lists go on through any change.
 
-Trips are worked out from the cards for each request. On four cores, a report on a million cards took
-5 to 6 s and about 650 MB. With details it took 7 to 8 s and about 700 MB, and 7 s when they were all on
-one crossing. Excluding day visits took about the same memory and some 10% longer, or some 40% longer
-when most cards were look-alike day visits. A request may use 2.5 GiB, which is about three million
-cards, and gets 507 past that.
-Each copy of the server works on four reports, or pages of trips or open cards, at once, and on two for
-any one caller. The rest wait their turn, and get 504 if they aren't done in two minutes.
+## Speed and size
+
+Trips aren't stored, and are worked out from the cards for each request. These times are from four cores.
+
+A report on a million cards takes 5 to 6 s and about 650 MB. With details it takes 7 to 8 s and about
+700 MB, even if the cards are all on one crossing. Excluding day visits takes about the same memory and
+some 10% longer. But if the parties all have one home country and size, it can take two to four times as
+long.
+
+A request may use 2.5 GiB, and gets 507 past that. That's about three million cards with a mix of home
+countries and party sizes. With one home country and party size it's fewer: a report on 2.25 million
+cards succeeded, and one on 2.5 million got 507.
 
 Each page of trips or open cards chains two months of every island's cards or more, whatever its
-`limit`. That took 1 to 2 s at a million cards a year, so use `limit=1000` to list a long period. A small
-island's page may span a year, and then costs as much as that year's report. A page of trips
-also counts the writes to its period, which took 0.1 s if a million cards had been sent one at a time.
+`limit`. That takes 1 to 2 s at a million cards a year, so use `limit=1000` to list a long period. A small
+island's page may span a year, and then costs as much as that year's report. A page of trips also counts
+the writes to its period, which takes 0.1 s if a million cards were sent one at a time.
+
+Each copy of the server works on four reports, or pages of trips or open cards, at once, and on two for
+any one caller. The rest wait their turn, and get 504 if they aren't done in two minutes.
 
 ## Limits
 
@@ -121,7 +198,8 @@ also counts the writes to its period, which took 0.1 s if a million cards had be
 
 ## What's proved
 
-The claims are at the top of the functions in src/, and the longer proofs are in src/proofs/.
+`stet prove` proves these for every input. The claims are at the top of the functions in src/, and the
+longer proofs are in src/proofs/.
 
 **Chaining,** for any list of cards (src/links.stet and src/trips.stet):
 
@@ -159,14 +237,14 @@ and src/circuits.stet):
   of the trips whose first card names it as the previous port, and whose start isn't `outside`. Both
   are split correctly by destination.
 
-**The report with `day_visits=exclude`** (src/report.stet and src/stayovers.stet):
+**The report with `day_visits=exclude`** (src/report.stet, src/scope.stet and src/stayovers.stet):
 
 - Its gateways and visitor nights are those of the usual report, in all and for each island.
 - Its cards and arrivals are lower by exactly the period's day visits and the people on them, in all and
   for each island.
-- Its trips and circuits are as above, for just the trips that remain.
+- Its trips and circuits are as above, for just the stayover trips.
 - The visitor range counts the people who stayed a night or more. It covers every way of joining the
-  period's trips, even through those that are left out. Its high end counts each trip that remains as a
+  period's trips, even through those that are left out. Its high end counts each stayover trip as a
   different party. It's a single number if none of the period's trips has a doubtful or mismatched end.
 
 **Open cards** (src/open_cards.stet): a card is listed exactly when it starts or ends a trip anywhere
@@ -182,8 +260,8 @@ but `outside`, and each of its sides is as its trip shows it.
 - Telling whether a port is in the party's home country is only tested. It decides whether an end is
   `missing` or `outside`, and so affects complete trips, circuits, gateways and open cards.
 - The proofs suppose that the database returns the cards that it's asked for. That's only tested, as is
-  the code in src/region.stet that passes the trips on, picks a unit's own cards, cuts lists into pages
-  and writes the replies.
+  the code in src/region.stet, src/queries.stet and src/cursor.stet that passes the trips on, picks a
+  unit's own cards, cuts lists into pages and writes the replies.
 - Nothing proves that a request ends within its time and memory.
 
 ## What's checked at run time
@@ -198,29 +276,34 @@ but `outside`, and each of its sides is as its trip shows it.
 
 ## What's only tested
 
-- That the queries return the right cards, and the routes send what was worked out. The server's trips
-  and open cards are compared with those of a slow, plain version that sees every card at once, and its
-  report with the report on those. That includes rivals and mismatches on a window's first and last days.
-- That the range's low end is no lower than it has to be. It's compared with a search of all the ways
-  to settle the links, and the range with made-up travelers whose number is known. Both are done with
-  and without day visits. There's one exception: in the usual report, day visits on one date that could
-  be joined in a circle may add nobody to the low end, which is then too low.
-- How `day_visits=` is read and shown, and that the replies without it are as they were before.
-- That an unknown option is refused, after the token is checked.
-- That the pages of `GET /trips` show each trip once, and those of `GET /open-cards` each of the unit's
+`stet test --scripts` checks these on chosen and random cases. The tests in src/scenes/ run the whole
+server, and the others are beside the code that they test.
+
+- The queries return the right cards, and the routes send what was worked out. The server's trips and
+  open cards are compared with those of a slow, plain version that sees every card at once, and its
+  report with the report on those. That includes rivals and mismatches at any distance from the period,
+  up to three months.
+- The range's low end is no lower than it has to be. It's compared with a search of all the ways to
+  settle the links, and the range with made-up travelers whose number is known. Both are done with and
+  without day visits. There's one exception: in the usual report, day visits on one date that could be
+  joined in a circle may add nobody to the low end, which is then too low.
+- A port is placed in the right country, which decides whether an end is `missing` or `outside`.
+- The report's options are read and shown as described. An unknown option is refused, after the token is
+  checked.
+- The pages of `GET /trips` show each trip once, and those of `GET /open-cards` show each of the unit's
   own open cards once, in order.
-- That a listing of trips which ends has its first page's cards once, whatever is written between its
-  pages, and that only a change near its period stops it. The database's triggers record each change.
-- How details are checked, spelled and saved, and that older cards have them blank.
-- That `UK` gives the same answers as `GB`, also on cards that were saved with it.
-- That the replies for cards with no details are as they were before there were details.
-- Which country a port is in, which decides whether an end is `missing` or `outside`.
-- That a card counts once, despite repeats, races and crashes.
-- That no batch brings back a withdrawn card, even one that races with the withdrawal.
-- That a replaced token changes no card, and that a stream of writes can't hold off its replacement.
-- That one caller's reads don't crowd out the others, and that a report outlasts a long pause.
-- That no unit can read or change another's cards, or learn of one from a refusal. The report and
-  its own open cards do tell it something of them (see Limits, and NOTES.md).
+- A listing of trips that ends has its first page's cards once, whatever is written between its pages,
+  and only a change near its period stops it. The database's triggers record each change.
+- Details are checked and saved in one spelling, and a blank one is left out of replies.
+- `UK` gives the same answers as `GB`.
+- A database from an earlier build is upgraded with its islands and cards.
+- A card counts once, despite repeats, races and crashes.
+- No batch brings back a withdrawn card, even one that races with the withdrawal.
+- A replaced token changes no card, and a stream of writes can't hold off its replacement.
+- The server won't start if the office's token is missing or too short.
+- One caller's reads don't crowd out the others, and a report outlasts a long pause.
+- No unit can read or change another's cards, or learn of one from a refusal. The report and its own
+  open cards do tell it something of them (see Limits, and NOTES.md).
 
 test/year_of_cards.py runs a year of made-up travel, one very busy crossing and a year of day trips
-through the built server.
+through the built server. NOTES.md lists the rules that must always hold, and the finer ones.
