@@ -7,7 +7,7 @@ import server/http { Later, SignedIn, Staff }
 import server/owned
 import server/verbs { Verbs }
 import ./access { Caller, Unit }
-import ./card { Card, Cohort, max_nights }
+import ./card { Card }
 import ./compute
 import ./cursor
 import ./open_cards { OpenCard }

@@ -8,7 +8,7 @@ import ./gateways { Gateway }
 import ./period { Period }
 import ./scope { DayVisits, Scope }
 import ./stayovers
-import ./trips { End, Trip, cards_of }
+import ./trips { Trip, cards_of }
 import ./visitors { Range }
 
 pub data Report {

@@ -2,7 +2,7 @@
 import keys { FakeKeys }
 import sql
 import server/db { Schema }
-import server/scenarios { Reply, TestClient, as_user }
+import server/scenarios { TestClient }
 import server/test_db
 import ../access { Island }
 import ../card { Card }
