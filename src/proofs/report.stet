@@ -119,11 +119,6 @@ proof fn trips_stand_for_all_cards(made: Report, found: [Trip], scope: Scope, is
         and visitors.are_well_marked(found, scope.period)
     }
   } by {
-    permutation_filter(
-      scope.period.own(cards_of(found)),
-      scope.period.own(all_cards),
-      card => scope.day_visits == :include or card.nights() >= 1,
-    )
     totals_ignore_order(made, scope.counted_cards(cards_of(found)), scope.counted_cards(all_cards))
     visitors.trips_are_well_marked(found, scope.period, all_cards, islands)
   }
@@ -131,12 +126,6 @@ proof fn trips_stand_for_all_cards(made: Report, found: [Trip], scope: Scope, is
 
 proof fn counts_the_right_trips(found: [Trip], scope: Scope) {
   claim found.filter(trip => scope.counts_trip(trip)) == scope.counted_trips(found)
-
-  filter_same(
-    found,
-    trip => scope.counts_trip(trip),
-    trip => scope.day_visits == :include or stayovers.is_stayover_trip(trip, scope.period),
-  )
 }
 
 // ## With and without day visits
